@@ -14,8 +14,6 @@ pub table Font | segment_count: Int {
 // One bit for each segment that's lit. The decimal point isn't among them.
 pub type Segments = u16 where it < 1 << 14
 
-pub const blank: Segments = 0
-
 const a: u16 = 1 << 0
 const b: u16 = 1 << 1
 const c: u16 = 1 << 2
