@@ -1,0 +1,75 @@
+// Decides what each frame shows. A message that fits is padded, and a longer one scrolls.
+import ./glyphs { Glyph, blank }
+
+// The number of blank digits between the end of a scrolling message and its next start.
+const gap = 3
+
+// The start of a message stays for this many steps, so that there's time to read its first word.
+const steps_at_start = 4
+
+pub type FramesPerStep = Int where 1 <= it <= 1 << 40
+
+pub type Marquee {
+  pub readonly message: List<Glyph>,
+  pub readonly digits: Size,
+  frames_per_step: FramesPerStep,
+  pub readonly position: Size = 0,
+  frames_at_position: Size = 0,
+}
+
+pub fn Marquee.new(
+  take message: List<Glyph>,
+  digits: Size,
+  frames_per_step: FramesPerStep,
+) -> Marquee {
+  Marquee { message, digits, frames_per_step }
+}
+
+// Replaces the message, and goes back to the start.
+pub fn Marquee.show(edit self, take message: List<Glyph>) {
+  claim @message == old message and @position == 0 and @digits == old @digits
+
+  self = Marquee(message, @digits, @frames_per_step)
+}
+
+// Returns the glyphs for one frame, and scrolls if it's time to.
+pub fn Marquee.next_frame(edit self) -> List<Glyph> {
+  claim result.size == @digits
+  claim result == window(@message, @digits, old @position)
+  claim @message == old @message and @digits == old @digits
+
+  // Scrolling never jumps over a glyph.
+  claim @position == old @position or @position == (old @position + 1) % (@message.size + gap)
+
+  frame = window(@message, @digits, @position)
+  steps = if @position == 0 { steps_at_start } else { 1 }
+  @frames_at_position += 1
+  if @frames_at_position >= steps * @frames_per_step {
+    @position = (@position + 1) % (@message.size + gap)
+    @frames_at_position = 0
+  }
+
+  frame
+}
+
+// Returns what the digits show once the message has scrolled `position` places to the left.
+fn window(message: [Glyph], digits: Size, position: Size) -> List<Glyph> {
+  claim result.size == digits
+
+  // A message that fits stands still, with blanks to its right.
+  claim if message.size <= digits {
+    result[..message.size] == message and every i in message.size..digits { result[i] == blank }
+  }
+
+  // A longer one goes around in a ring, with a gap between its end and its start.
+  claim if message.size > digits {
+    every i in 0..digits {
+      result[i] == (message + [blank, blank, blank])[(position + i) % (message.size + 3)]
+    }
+  }
+
+  List.filled_by(digits, digit => {
+    at = if message.size > digits { (position + digit) % (message.size + gap) } else { digit }
+    if at < message.size { message[at] } else { blank }
+  })
+}
