@@ -20,7 +20,7 @@ pub port Board {
   enable(digit: Digit)
 
   // Sends the queued commands. There's only room for one digit's.
-  send() within forever -> sent | disconnected
+  send() within forever -> sent | disconnected | stalled
 }
 
 pub table BoardError | message: LogLine {

@@ -50,6 +50,6 @@ fn send() {
   match Board.send() {
     :sent => {}
     :disconnected | :malformed => fail BoardError.disconnected
-    :timed_out | :canceled => fail BoardError.stalled
+    :stalled | :timed_out | :canceled => fail BoardError.stalled
   }
 }

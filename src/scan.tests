@@ -57,7 +57,7 @@ test "the widest sign is scanned to its last digit" {
 }
 
 test "the scan stops when the board fails" {
-  (answer, error) = each((Board.send.disconnected, BoardError.disconnected), (:timed_out, :stalled))
+  (answer, error) = each((Board.send.disconnected, BoardError.disconnected), (:stalled, :stalled))
   Board.send.answer_next(:sent)
   Board.send.answer_next(answer)
   expect show_frame([glyphs.blank; 4], () => {}) fails error
