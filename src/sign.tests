@@ -1,0 +1,43 @@
+import ./board { Board, Digit }
+import ./glyphs { Glyph }
+
+// Notes each glyph's segments as a letter, with a space before each frame.
+type FakeBoard { latched: u8 = 0, is_dark: Bool = true, shown: List<u8> = [] }
+
+FakeBoard is Board {
+  fn all_off(edit self) { @is_dark = true }
+  fn latch(edit self, glyph: Glyph) { @latched = u8(glyph.segments) }
+
+  fn enable(edit self, digit: Digit) {
+    if digit == 0 { @shown.push(' ') }
+    @shown.push(if @latched == 0 { '_' } else { @latched })
+    @is_dark = false
+  }
+
+  fn send(self) -> Board.send { :sent }
+}
+
+with Board = FakeBoard {}
+
+fn letters(text: Str) -> List<Glyph> { text.bytes.map(byte => Glyph { segments: byte }) }
+
+// Runs a sign of three digits, whose frames take 30 ms, and returns the frames that it showed.
+fn frames(text: Str, time: Duration) -> Text {
+  var display = Marquee(letters(text), 3, 1)
+  tasks.cancel_when(() => run(edit display, 10ms), () => { _ = tasks.sleep(time) })
+  Board.shown.trim().utf8_lossy()
+}
+
+test "the sign scrolls at the pace of its frames" {
+  expect frames("ABCD", 200ms) == "ABC ABC ABC ABC BCD CD_ D__"
+}
+
+test "whenever it's stopped, the sign finishes its frame and goes dark" {
+  expect frames("AB", Duration.from_ms(each(31..60))) == "AB_ AB_"
+  expect Board.is_dark and Board.send.calls.size == 7
+}
+
+test "a board that fails ends the run" {
+  Board.send.answer_next(:disconnected)
+  expect frames("AB", 1s) fails :disconnected
+}
