@@ -23,7 +23,13 @@ pub port Board {
   send() within forever -> sent | disconnected | stalled
 }
 
-pub table BoardError | message: LogLine {
-  disconnected       | "the board is disconnected"
-  stalled            | "the board has stopped taking commands"
+pub type BoardError = disconnected | stalled
+
+pub BoardError is Shown {
+  fn text(self) -> LogLine {
+    match self {
+      :disconnected => "the board is disconnected"
+      :stalled => "the board has stopped taking commands"
+    }
+  }
 }

@@ -6,10 +6,7 @@
 //     e     c     e  l  m  n  c
 //      --d--       ----d----
 
-pub table Font | segment_count: Int {
-  seven        | 7
-  fourteen     | 14
-}
+pub type Font = seven | fourteen
 
 // One bit for each segment that's lit. The decimal point isn't among them.
 pub type Segments = u16 where it < 1 << 14

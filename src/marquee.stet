@@ -7,7 +7,7 @@ const gap = 3
 // The start of a message stays for this many steps, so that there's time to read its first word.
 const steps_at_start = 4
 
-pub type FramesPerStep = Int where 1 <= it <= 1 << 40
+pub type FramesPerStep = Int where it >= 1
 
 pub type Marquee {
   pub readonly message: List<Glyph>,

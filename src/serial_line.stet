@@ -37,12 +37,13 @@ pub SerialLine is Line {
 pub fn open(device: Path, baud: Baud) -> SerialLine {
   line = match Exec.open_stream(device, :writes) {
     :ok(opened) => opened
+    :failed(:invalid) => fail not_serial(device)
     :failed(reason) => fail io.error(device, reason)
   }
 
   modes = match Exec.modes(line) {
     :ok(found) => raw_modes(found)
-    :failed(:invalid) => fail error.other("{device.display()} isn't a serial device")
+    :failed(:invalid) => fail not_serial(device)
     :failed(reason) => fail io.error(device, reason)
   }
 
@@ -62,6 +63,10 @@ pub fn open(device: Path, baud: Baud) -> SerialLine {
   }
 
   SerialLine { conn: line }
+}
+
+fn not_serial(device: Path) -> error.Error {
+  error.other("{device.display()} isn't a serial device")
 }
 
 // A UART's clock seldom divides exactly, and the other end can put up with an error of 2%.

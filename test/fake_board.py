@@ -1,0 +1,97 @@
+"""A controller board on a pseudo-terminal, written from README.md's table of commands."""
+import fcntl
+import os
+import select
+import struct
+import subprocess
+import time
+
+POINT = 1 << 14
+TCGETS2 = 0x802C542A
+
+
+class Sign:
+    """Runs the program against a board that checks every command, and keeps the frames."""
+
+    def __init__(self, message, digits, *options):
+        self.master, self.slave = os.openpty()
+        self.digits = digits
+        self.unread = b""
+        self.anodes = {0}  # An earlier run may have left one on.
+        self.latched = None
+        self.partial = []
+        self.frames = []
+        self.times = []
+        self.process = subprocess.Popen(
+            [os.environ["PROGRAM"], message, "--device", os.ttyname(self.slave),
+             "--digits", str(digits), *options],
+            stderr=subprocess.PIPE, text=True)
+
+    def __enter__(self):
+        return self
+
+    def __exit__(self, *_):
+        self.process.kill()
+        self.process.wait()
+
+    def baud(self):
+        """The program sets the speed as a number, which tcgetattr can't report."""
+        return struct.unpack_from("I", fcntl.ioctl(self.slave, TCGETS2, bytes(44)), 40)[0]
+
+    def obey(self, code, data):
+        assert all(byte < 0x80 for byte in data), "a command is cut short"
+        if code == 0x80:
+            self.anodes.clear()
+        elif code == 0xA0:
+            assert self.latched is not None, "an enable has no latch of its own"
+            assert data[0] == len(self.partial), "a digit is out of order"
+            self.anodes.add(data[0])
+            self.partial.append(self.latched)
+            self.latched = None
+            if len(self.partial) == self.digits:
+                self.frames.append(self.partial)
+                self.times.append(time.monotonic())
+                self.partial = []
+        else:
+            assert not self.anodes, "a latch was made while an anode was on"
+            self.latched = data[0] | data[1] << 7 | (POINT if code == 0x91 else 0)
+
+    def listen(self, seconds):
+        end = time.monotonic() + seconds
+        while (left := end - time.monotonic()) > 0:
+            if not select.select([self.master], [], [], left)[0]:
+                return
+            data, at = self.unread + os.read(self.master, 65536), 0
+            while at < len(data):
+                size = {0x80: 1, 0x90: 3, 0x91: 3, 0xA0: 2}[data[at]]
+                if at + size > len(data):
+                    break
+                self.obey(data[at], data[at + 1:at + size])
+                at += size
+            self.unread = data[at:]
+
+    def wait_until(self, is_done):
+        end = time.monotonic() + 30
+        while not is_done():
+            assert time.monotonic() < end, f"gave up at {self.frames[-1:]}"
+            self.listen(0.01)
+
+    def wait_for_frame(self, frame):
+        self.wait_until(lambda: self.frames[-1:] == [frame])
+
+    def changes(self):
+        """Returns the frames without the repeats."""
+        return [now for before, now in zip([None] + self.frames, self.frames) if now != before]
+
+    def stop(self, signal):
+        """Checks that the signal ends the program between frames, and returns what it logged."""
+        self.process.send_signal(signal)
+        self.wait_until(lambda: self.process.poll() is not None)
+        self.wait_until(lambda: not self.anodes and not self.partial and not self.unread)
+        assert self.process.returncode == -signal
+        return self.process.stderr.read()
+
+
+def write(path, text):
+    with open(path, "w", encoding="utf-8") as file:
+        file.write(text)

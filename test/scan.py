@@ -1,0 +1,47 @@
+#!/usr/bin/env python3
+"""Checks what the built program sends down a real terminal device."""
+import os
+import signal
+import statistics
+
+from fake_board import POINT, Sign, write
+
+ONE, TWO, THREE, SEVEN, BARS = 0x06, 0x5B, 0x4F, 0x07, 0x49
+
+# Digit 10's number is a line feed, which a terminal would change if it weren't raw. The board's
+# chatter mustn't be echoed, or pause the line.
+write("message", "1.7€\n")
+for stop in signal.SIGTERM, signal.SIGINT, signal.SIGHUP, signal.SIGQUIT:
+    with Sign("message", 12) as sign:
+        sign.wait_until(lambda: sign.frames)
+        os.write(sign.master, b"booting\x13\x03\n")
+        sign.wait_until(lambda: len(sign.frames) >= 50)
+        assert sign.baud() == 115200
+        assert sign.stop(stop) == ""
+        assert sign.changes() == [[ONE | POINT, SEVEN, BARS] + [0] * 9]
+
+write("message", "123")
+with Sign("message", 2, "--speed", "20", "--rate", "80") as sign:
+    sign.wait_until(lambda: len(sign.frames) >= 80)
+    assert sign.changes()[:7] == [
+        [ONE, TWO], [TWO, THREE], [THREE, 0], [0, 0], [0, ONE], [ONE, TWO], [TWO, THREE]]
+    assert sign.frames[15:21] == [[ONE, TWO]] + [[TWO, THREE]] * 4 + [[THREE, 0]]
+    period = statistics.median(b - a for a, b in zip(sign.times, sign.times[1:]))
+    assert 0.010 < period < 0.016, f"a frame took {period} s, and not 1/80"
+
+write("message", "W" * 128)
+with Sign("message", 128, "--segments", "14", "--baud", "921600") as sign:
+    sign.wait_until(lambda: len(sign.frames) >= 20)
+    assert sign.stop(signal.SIGTERM) == ""
+    assert sign.changes() == [[0x2836] * 128]
+
+with Sign("message", 4) as sign:
+    sign.wait_until(lambda: sign.frames)
+    os.close(sign.master)
+    assert sign.process.wait(30) == 1
+    assert sign.process.stderr.read() == "refresher: the board is disconnected\n"
+
+# Nothing reads this one's line, so it fills up.
+with Sign("message", 128, "--baud", "921600") as sign:
+    assert sign.process.wait(30) == 1
+    assert sign.process.stderr.read() == "refresher: the board has stopped taking commands\n"
