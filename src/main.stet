@@ -6,6 +6,7 @@ import io
 import sockets
 import ./board { Board }
 import ./font { Font }
+import ./inbox { Inbox }
 import ./marquee { Marquee }
 import ./message_file
 import ./protocol { SerialBoard }
@@ -55,7 +56,9 @@ fn show(options: Options) {
   frames_per_step = (options.rate + options.speed / 2) / options.speed
   var display = Marquee(message, options.digits, frames_per_step)
 
-  with Line = serial_line.open(options.device.path(), options.baud), Board = SerialBoard() {
+  with Line = serial_line.open(options.device.path(), options.baud),
+      Board = SerialBoard(),
+      Inbox = inbox.Latest() {
     sign.run(edit display, 1s / (options.rate * options.digits))
   }
 }

@@ -1,5 +1,6 @@
 // Keeps the sign lit, one frame after another.
 import tasks
+import ./inbox { Inbox }
 import ./marquee { Marquee }
 import ./pacing { Pacer, Slot }
 import ./scan
@@ -12,6 +13,8 @@ pub fn run(edit display: Marquee, slot: Slot) {
 
   var pacer = Pacer(slot)
   while not tasks.is_canceled() {
+    // This is the only place where the text changes, so no frame mixes two texts.
+    if Inbox.collect() is some(message) { display.show(message) }
     frame = display.next_frame()
 
     // A frame is never cut short. It's brief, and a write to a hung board has its own time limit.

@@ -17,7 +17,7 @@ FakeBoard is Board {
   fn send(self) -> Board.send { :sent }
 }
 
-with Board = FakeBoard {}
+with Board = FakeBoard {}, Inbox = inbox.Latest()
 
 fn letters(text: Str) -> List<Glyph> { text.bytes.map(byte => Glyph { segments: byte }) }
 
@@ -40,4 +40,32 @@ test "whenever it's stopped, the sign finishes its frame and goes dark" {
 test "a board that fails ends the run" {
   Board.send.answer_next(:disconnected)
   expect frames("AB", 1s) fails :disconnected
+}
+
+// Puts each text in the inbox after its delay, while the sign runs.
+fn frames_with_edits(edits: [(Duration, Text)], time: Duration) -> Text {
+  (shown, _) = tasks.all(
+    () => frames("OLD", time),
+    () => for (delay, text) in edits {
+      _ = tasks.sleep(delay)
+      _ = Inbox.put(letters(text))
+    },
+  )
+
+  shown
+}
+
+test "whenever a new text arrives, it appears at the next frame boundary" {
+  expect frames_with_edits([(Duration.from_ms(each(31..60)), "NEW")], 100ms) == "OLD OLD NEW NEW"
+}
+
+test "of two texts that arrive during one frame, the later is shown" {
+  expect frames_with_edits([(5ms, "ONE"), (5ms, "TWO")], 70ms) == "OLD TWO TWO"
+}
+
+test "however the tasks interleave, no frame mixes texts or goes back to an older one" {
+  shown = simulate(only: [], () => frames_with_edits([(30ms, "ONE"), (30ms, "TWO")], 5s))
+  var texts = shown.words().list()
+  texts.dedup()
+  expect texts.join(" ") is "OLD ONE TWO" | "OLD TWO"
 }
