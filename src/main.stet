@@ -2,10 +2,13 @@
 //
 // Shows the text of FILE on a sign of multiplexed LED digits.
 import cli
+import cores
 import io
 import sockets
 import ./board { Board }
+import ./follower
 import ./font { Font }
+import ./glyphs { Glyph }
 import ./inbox { Inbox }
 import ./marquee { Marquee }
 import ./message_file
@@ -52,13 +55,24 @@ fn max_rate(digits: Digits, baud: Baud) -> Int {
 
 fn show(options: Options) {
   typeface: Font = if options.segments == 7 { :seven } else { :fourteen }
-  message = message_file.load(options.message.path(), typeface)
+  text = message_file.read(options.message.path())
+
+  // The scan has a core to itself, so that a slow disk or a long text can't make the sign flicker.
+  with Inbox = inbox.Latest() {
+    cores.each(2, core => {
+      if core == 0 {
+        drive_sign(options, glyphs.encode(typeface, text.char_list()))
+      } else {
+        follower.run(options.message.path(), typeface, text)
+      }
+    })
+  }
+}
+
+fn drive_sign(options: Options, take message: List<Glyph>) {
   frames_per_step = (options.rate + options.speed / 2) / options.speed
   var display = Marquee(message, options.digits, frames_per_step)
-
-  with Line = serial_line.open(options.device.path(), options.baud),
-      Board = SerialBoard(),
-      Inbox = inbox.Latest() {
+  with Line = serial_line.open(options.device.path(), options.baud), Board = SerialBoard() {
     sign.run(edit display, 1s / (options.rate * options.digits))
   }
 }

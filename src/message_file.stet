@@ -1,11 +1,7 @@
 // The file that holds the sign's text.
 import io
-import ./font { Font }
-import ./glyphs { Glyph }
 
-pub fn load(path: Path, typeface: Font) -> List<Glyph> {
-  glyphs.encode(typeface, text_of(io.read(path)).char_list())
-}
+pub fn read(path: Path) -> Text { text_of(io.read(path)) }
 
 // Joins the file's lines. Bytes that aren't UTF-8 become U+FFFD, which shows as the placeholder.
 fn text_of(contents: [u8]) -> Text {

@@ -1,0 +1,120 @@
+import clock { FakeRandom }
+import system { Disks, FakeDisk, FakeLog }
+import unix { FakeWatch }
+
+const file: Path = "shop/message"
+
+fn disk() -> FakeDisk {
+  var fake = FakeDisk.new()
+  fake.files["shop/message"] = "OLD\n".bytes
+  fake
+}
+
+with Fs, Disk, Disks, FileInfo, FileControl = disk(),
+  Watch = FakeWatch.new(),
+  Random = FakeRandom.new(),
+  Log = FakeLog.new(),
+  Inbox = inbox.Latest()
+
+fn following(story: fn() fails io.Error) {
+  tasks.cancel_when(
+    () => {
+      wait(5s)
+      story()
+    },
+    () => run(file, :fourteen, "OLD"),
+  )
+}
+
+fn wait(time: Duration) { _ = tasks.sleep(time) }
+
+fn overwrite(text: Str) {
+  opened = io.open_to_write(file)
+  opened.resize(0)
+  opened.add(text)
+  opened.close()  // The fake disk doesn't report the close of a file that's only dropped.
+}
+
+// Whether these texts, and no others, have been sent to the sign.
+fn were_sent(texts: [Str]) -> Bool {
+  Inbox.put.calls.map(call => call.args.message)
+    == texts.map(text => glyphs.encode(:fourteen, text.char_list()))
+}
+
+test "a save is sent at once, whether it's in place or by a rename" {
+  following(() => {
+    if each(true, false) { overwrite("NEW\n") } else { io.save(file, "NEW\n") }
+    wait(30ms)
+    expect were_sent(["NEW"])
+  })
+}
+
+test "an editor may move the old file away first" {
+  following(() => {
+    io.rename(file, "shop/message~")
+    wait(each(0ms, 100ms))
+    overwrite("NEW")
+    wait(30ms)
+    expect were_sent(["NEW"]) and Log.lines.is_empty()
+  })
+}
+
+test "a half-saved file is never sent, however soon it follows another save" {
+  following(() => {
+    overwrite("ONE")
+    pause = each(0ms, 1ms, 19ms, 30ms)
+    wait(pause)
+    opened = io.open_to_write(file)
+    opened.resize(0)
+    wait(each(0ms, 50ms, 1m))
+    opened.add("T")
+    wait(each(0ms, 50ms, 1m))
+    opened.add("WO")
+    opened.close()
+    wait(5s)
+    expect if pause > settle_time { were_sent(["ONE", "TWO"]) } else { were_sent(["TWO"]) }
+  })
+}
+
+test "an empty file blanks the sign" {
+  following(() => {
+    overwrite("")
+    wait(30ms)
+    expect were_sent([""])
+  })
+}
+
+test "the same text isn't sent again, and other files don't matter" {
+  following(() => {
+    overwrite("OLD")
+    io.save("shop/other", "OTHER")
+    wait(5s)
+    expect were_sent([])
+  })
+}
+
+test "an edit from before the watch began isn't missed" {
+  overwrite("NEW")
+  following(() => { expect were_sent(["NEW"]) })
+}
+
+test "a change that the system doesn't report is found all the same" {
+  following(() => {
+    Fs.files["shop/message"] = "NEWER".bytes
+    wait(3s)
+    expect were_sent(["NEWER"])
+  })
+}
+
+test "the sign keeps its text while the file or its folder is gone, and says so once" {
+  following(() => {
+    io.remove_tree(each(file, "shop"))
+    wait(1m)
+    expect were_sent([]) and Log.lines.size == 1
+
+    io.make_folders("shop")
+    overwrite("NEW")
+    wait(3s)
+    expect were_sent(["NEW"]) and Log.lines.size == 2
+  })
+}

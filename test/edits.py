@@ -1,0 +1,95 @@
+#!/usr/bin/env python3
+"""Edits the message file in the ways that real programs do, while the built program shows it."""
+import os
+import shutil
+import signal
+import time
+
+from fake_board import Sign, write
+
+NUMERALS = [0x3F, 0x06, 0x5B, 0x4F, 0x66, 0x6D, 0x7D, 0x07, 0x7F, 0x6F]
+PATH = "shop/message"
+
+
+def frame(numeral):
+    return [NUMERALS[numeral]] * 4
+
+
+def in_place(text):
+    write(PATH, text)
+
+
+def by_rename(text):
+    write("shop/draft", text)
+    os.rename("shop/draft", PATH)
+
+
+def slowly(text):
+    with open(PATH, "w") as file:
+        for char in text:
+            sign.listen(1.3 if file.tell() == 2 else 0.1)
+            file.write(char)
+            file.flush()
+
+
+def then_backdate(text):
+    write(PATH, text)
+    os.utime(PATH, (0, 0))
+
+
+def by_hard_link(text):
+    write("draft", text)
+    os.remove(PATH)
+    os.link("draft", PATH)
+
+
+def by_new_symlink(text):
+    write("elsewhere", text)
+    os.symlink("../elsewhere", "shop/link")
+    os.rename("shop/link", PATH)
+
+
+def in_new_folder(text):
+    shutil.rmtree("shop")
+    sign.listen(1.5)
+    os.mkdir("shop")
+    write(PATH, text)
+
+
+os.mkdir("shop")
+write(PATH, "0000")
+edits = [in_place, by_rename, slowly, then_backdate, by_hard_link, by_new_symlink, in_place,
+         slowly, in_new_folder]
+with Sign(PATH, 4) as sign:
+    sign.wait_for_frame(frame(0))
+    for numeral, edit in enumerate(edits, 1):
+        edit(str(numeral) * 4)
+        sign.wait_for_frame(frame(numeral))
+    log = sign.stop(signal.SIGTERM)
+    assert sign.changes() == [frame(numeral) for numeral in range(10)]
+    assert log.count("no such file or folder, so the sign keeps its text") == 1, log
+
+# Saves that come close together race with the program's reads.
+write(PATH, "0000")
+with Sign(PATH, 4) as sign:
+    sign.listen(1.5)
+    for count in range(300):
+        in_place(str(count % 9) * 4)
+        sign.listen([0, 0.0001, 0.001, 0.019, 0.021, 0.04][count % 6])
+    in_place("9999")
+    sign.wait_for_frame(frame(9))
+    assert all(shown in [frame(numeral) for numeral in range(10)] for shown in sign.frames)
+
+# The scan has to carry on while a huge text is encoded.
+with Sign(PATH, 4) as sign:
+    sign.listen(1.5)
+    write("shop/draft", "8" * 50_000_000)
+    sign.listen(0.5)
+    os.rename("shop/draft", PATH)
+    start, frames_before = time.monotonic(), len(sign.frames)
+    sign.wait_for_frame(frame(8))
+    seconds = time.monotonic() - start
+    rate = (len(sign.frames) - frames_before) / seconds
+    print(f"50 MB took {seconds:.2f} s to appear, at {rate:.0f} frames a second")
+    assert rate > 50
+    assert sign.stop(signal.SIGTERM) == ""
