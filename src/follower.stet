@@ -65,7 +65,9 @@ fn Follower.watch(edit self) {
       draft = message_file.read(@path)
     }
 
-    patience = if draft is none { check_interval } else { settle_time }
+    // Linux reports that a file was emptied only once the disk has caught up, so that takes longer
+    // to be sure of.
+    patience = if draft is none or draft == "" { check_interval } else { settle_time }
     news = tasks.limit_waits(patience, () => changes.next_skipping((entry, _) => entry != name))
     if news is some(batch) {
       for change in batch {

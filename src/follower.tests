@@ -76,11 +76,22 @@ test "a half-saved file is never sent, however soon it follows another save" {
   })
 }
 
-test "an empty file blanks the sign" {
+test "an empty file blanks the sign, after a second" {
   following(() => {
     overwrite("")
-    wait(30ms)
+    wait(1030ms)
     expect were_sent([""])
+  })
+}
+
+test "a save that's slow to empty the file doesn't blank the sign" {
+  following(() => {
+    overwrite("ONE")
+    Fs.files["shop/message"] = []  // The next save has emptied it, and hasn't been reported yet.
+    wait(500ms)
+    overwrite("TWO")
+    wait(30ms)
+    expect were_sent(["TWO"])
   })
 }
 
