@@ -7,7 +7,7 @@ import time
 
 from fake_board import Sign, write
 
-NUMERALS = [0x3F, 0x06, 0x5B, 0x4F, 0x66, 0x6D, 0x7D, 0x07, 0x7F, 0x6F]
+NUMERALS = [0x3F, 0x06, 0x5B, 0x4F, 0x66, 0x6D, 0x7D, 0x07, 0x7F, 0x6F, 0x77]
 PATH = "shop/message"
 
 
@@ -49,9 +49,16 @@ def by_new_symlink(text):
     os.rename("shop/link", PATH)
 
 
+def after_a_named_pipe(text):
+    os.remove(PATH)
+    os.mkfifo(PATH)
+    sign.listen(3)
+    by_rename(text)
+
+
 def in_new_folder(text):
     shutil.rmtree("shop")
-    sign.listen(1.5)
+    sign.listen(3)
     os.mkdir("shop")
     write(PATH, text)
 
@@ -59,15 +66,21 @@ def in_new_folder(text):
 os.mkdir("shop")
 write(PATH, "0000")
 edits = [in_place, by_rename, slowly, then_backdate, by_hard_link, by_new_symlink, in_place,
-         slowly, in_new_folder]
+         slowly, after_a_named_pipe, in_new_folder]
 with Sign(PATH, 4) as sign:
     sign.wait_for_frame(frame(0))
     for numeral, edit in enumerate(edits, 1):
-        edit(str(numeral) * 4)
+        edit(f"{numeral:X}" * 4)
         sign.wait_for_frame(frame(numeral))
     log = sign.stop(signal.SIGTERM)
-    assert sign.changes() == [frame(numeral) for numeral in range(10)]
-    assert log.count("no such file or folder, so the sign keeps its text") == 1, log
+    assert sign.changes() == [frame(numeral) for numeral in range(len(edits) + 1)]
+    assert log.splitlines() == [
+        f'refresher: "{PATH}": ' + "it's a pipe, a socket or a device that can't be used here, "
+        "so the sign keeps its text",
+        "refresher: following the message file again",
+        f'refresher: "{PATH}": no such file or folder, so the sign keeps its text',
+        "refresher: following the message file again",
+    ], log
 
 # Saves that come close together race with the program's reads.
 write(PATH, "0000")
@@ -86,6 +99,7 @@ with Sign(PATH, 4) as sign:
     write("shop/draft", "8" * 50_000_000)
     sign.listen(0.5)
     os.rename("shop/draft", PATH)
+    sign.listen(0.01)
     start, frames_before = time.monotonic(), len(sign.frames)
     sign.wait_for_frame(frame(8))
     seconds = time.monotonic() - start
