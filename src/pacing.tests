@@ -18,3 +18,10 @@ test "the digits after a long delay get their full turns" {
 test "whatever the delays, a digit gets between half a turn and a whole one" (delays: List<u8>) {
   expect turns(delays.map(delay => Int(delay))).all(turn => 5 <= turn <= 10)
 }
+
+test "sleeps that all end a little late don't slow a wide sign" {
+  start = Clock.monotonic()
+  var deadline = start
+  for _ in 0..128 { deadline = next_deadline(deadline, deadline + 60us, 78us) }
+  expect deadline - start == 78us * 128
+}
