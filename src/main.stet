@@ -90,7 +90,11 @@ fn main() -> u8 {
   }
 
   (exit_code, received) = sockets.until_signal([:int, :term, :hup, :quit], 5s, () => {
-    show(options) catch e { return io.report(1, "refresher: {e}") }
+    // Ctrl-Z is ignored, because a suspended scan would leave one digit on.
+    sockets.receive_signals([:tstp], _ => show(options)) catch e {
+      return io.report(1, "refresher: {e}")
+    }
+
     u8(0)
   })
 

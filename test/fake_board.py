@@ -25,7 +25,7 @@ class Sign:
         self.process = subprocess.Popen(
             [os.environ["PROGRAM"], message, "--device", os.ttyname(self.slave),
              "--digits", str(digits), *options],
-            stderr=subprocess.PIPE, text=True)
+            stderr=subprocess.PIPE, text=True, process_group=0)
 
     def __enter__(self):
         return self

@@ -9,12 +9,13 @@ from fake_board import POINT, Sign, write
 ONE, TWO, THREE, SEVEN, BARS = 0x06, 0x5B, 0x4F, 0x07, 0x49
 
 # Digit 10's number is a line feed, which a terminal would change if it weren't raw. The board's
-# chatter mustn't be echoed, or pause the line.
+# chatter mustn't be echoed, or pause the line, and Ctrl-Z mustn't pause the scan.
 write("message", "1.7€\n")
 for stop in signal.SIGTERM, signal.SIGINT, signal.SIGHUP, signal.SIGQUIT:
     with Sign("message", 12) as sign:
         sign.wait_until(lambda: sign.frames)
         os.write(sign.master, b"booting\x13\x03\n")
+        sign.process.send_signal(signal.SIGTSTP)
         sign.wait_until(lambda: len(sign.frames) >= 50)
         assert sign.baud() == 115200
         assert sign.stop(stop) == ""
