@@ -6,8 +6,7 @@ import ./glyphs { Glyph }
 pub fn show_frame(frame: [Glyph], hold: fn()) {
   require frame.size <= board.max_digits
 
-  // Segments are only latched while all anodes are off. The frame doesn't assume that they start
-  // so.
+  // Segments are only latched while all anodes are off, whatever was on before this frame.
   claim before Board.latch(_) {
     Board.all_off called and after Board.enable(_) returned _ { Board.all_off called }
   }
@@ -23,6 +22,15 @@ pub fn show_frame(frame: [Glyph], hold: fn()) {
   claim before Board.enable(digit) { digit == Board.enable.calls.size }
   claim if succeeds { Board.enable.calls.size == frame.size }
   claim fails == any Board.send() returned outcome { outcome is not :sent }
+
+  // No digit's commands are left waiting in the queue.
+  claim before Board.all_off() {
+    after Board.enable(_) returned _ { Board.send returned :sent }
+  }
+
+  claim if succeeds {
+    after Board.enable(_) returned _ { Board.send returned :sent }
+  }
 
   for digit, glyph in frame {
     refresh_digit(digit, glyph)
@@ -42,6 +50,11 @@ fn refresh_digit(digit: Digit, glyph: Glyph) {
 
 // Turns the sign off. A digit that stayed on would get many times its share of the current.
 pub fn darken() {
+  claim Board.all_off called
+  claim if succeeds {
+    after Board.all_off() returned _ { Board.send returned :sent }
+  }
+
   Board.all_off()
   send()
 }

@@ -7,6 +7,7 @@ import ./scan
 
 // Runs until the task is canceled, and then turns the sign off.
 pub fn run(edit display: Marquee, slot: Slot) {
+  claim before scan.show_frame(frame, _) { frame.size == (old display).digits }
   claim if succeeds {
     after scan.show_frame(_, _) returned _ { scan.darken returned _ }
   }
