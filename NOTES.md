@@ -11,4 +11,20 @@
 4. No character vanishes: one that has no glyph shows as the placeholder, and never as a blank.
 5. An edit never makes the sign glitch: a frame shows the old text or the new one, and never a mixture or a half-saved file.
 6. The sign looks steady: preparing a digit never allocates or frees memory, and loading a message doesn't hold up the scan.
-7. Stopping the program never leaves one digit burning.
+7. Interrupting the program never leaves one digit burning.
+
+## Other rules
+- A short text is at the left. Spaces in the file are kept, so they can move it to the right.
+- A long text rests at its start for four steps, scrolls left, and comes around after three blanks. A step is a whole number of frames, so `--speed` is rounded.
+- A new text begins at its start. Saving the same text again doesn't disturb the scroll.
+- A point takes a digit of its own at the start of the text, or after another point. A point after a space lights that space's point.
+- On seven segments, K, M, V, W and X have no glyph. Fourteen segments show every letter as a capital.
+- Accented letters have no glyph. A character is a Unicode code point, so a combining accent or a compound emoji takes more than one placeholder.
+- Bytes that aren't UTF-8 show as the placeholder, and a byte-order mark is dropped.
+- A save counts once the file has been closed or renamed into place, and then left alone for 20 ms. So a file that's rewritten more often than that isn't shown until it pauses.
+- An empty file blanks the sign after a second.
+- A change that comes with no close, such as a link that's pointed somewhere else, is noticed within a few seconds, once nobody has the file open for writing. Linux only tells that to the file's owner and root, so for anyone else a save that pauses for over a second counts as finished.
+- The file has to be readable at the start, and is shown as it then is. If it goes missing or can't be read or watched later, the sign keeps its text, and the program says so once and keeps trying.
+- A board that takes nothing for two seconds counts as lost. The program doesn't reconnect, so have a supervisor restart it.
+- Nobody but root can open the device while the program has it.
+- SIGINT, SIGTERM, SIGHUP and SIGQUIT let the frame finish, turn the sign off, and then end the program by that signal. Ctrl-Z is ignored.
