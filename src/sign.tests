@@ -63,9 +63,13 @@ test "of two texts that arrive during one frame, the later is shown" {
   expect frames_with_edits([(5ms, "ONE"), (5ms, "TWO")], 70ms) == "OLD TWO TWO"
 }
 
-test "however the tasks interleave, no frame mixes texts or goes back to an older one" {
+test "however the tasks interleave, each frame is the last text that arrived before it" {
   shown = simulate(only: [], () => frames_with_edits([(30ms, "ONE"), (30ms, "TWO")], 5s))
-  var texts = shown.words().list()
-  texts.dedup()
-  expect texts.join(" ") is "OLD ONE TWO" | "OLD TWO"
+  expected = Inbox.collect.calls.map(boundary => {
+    arrived = Inbox.put.calls.count(put => put.start_index < boundary.start_index)
+    texts: [Text; 3] = ["OLD", "ONE", "TWO"]
+    copy texts[arrived]
+  })
+
+  expect shown == expected.join(" ") and shown.ends_with("TWO")
 }
