@@ -27,6 +27,8 @@ with Board = FakeBoard {}
 type Frame = List<Glyph> where it.size <= 128
 
 test "each enable follows a latch that was made while all anodes were off" (frames: List<Frame>) {
+  set_time_limit(120s)  // Each rule looks back over all the earlier calls.
+
   for frame in frames {
     show_frame(frame, () => {})
   }
