@@ -5,6 +5,8 @@
 //      --g--       --g1- -g2--
 //     e     c     e  l  m  n  c
 //      --d--       ----d----
+//
+// font_sheets/ has a picture of each shape, which the tests compare with the tables below.
 
 pub type Font = seven | fourteen
 

@@ -24,3 +24,80 @@ test "a character with no glyph is three bars" {
   char = each('é', '€', '\t', '\u{0}', '\u{a0}', '\u{200b}', '\u{fffd}', '😀')
   expect Font.seven.shape(char) == 0x49 and Font.fourteen.shape(char) == 0xc9
 }
+
+// Each sheet has a picture of every glyph, below the characters that it stands for. A band is a row
+// of labels, the rows of the pictures and an empty row, and its pictures are eight columns apart.
+const seven_sheet: [u8] = embed "font_sheets/seven.txt"
+const fourteen_sheet: [u8] = embed "font_sheets/fourteen.txt"
+
+// The row, the column and the stroke of each segment in a picture, in the order of README.md's
+// bits.
+const seven_strokes: List<(Int, Int, Char)> = [
+  (0, 1, '_'),
+  (1, 2, '|'),
+  (2, 2, '|'),
+  (2, 1, '_'),
+  (2, 0, '|'),
+  (1, 0, '|'),
+  (1, 1, '_'),
+]
+
+const fourteen_strokes: List<(Int, Int, Char)> = [
+  (0, 2, '-'),
+  (1, 4, '|'),
+  (3, 4, '|'),
+  (4, 2, '-'),
+  (3, 0, '|'),
+  (1, 0, '|'),
+  (2, 1, '-'),
+  (2, 3, '-'),
+  (1, 1, '\\'),
+  (1, 2, '|'),
+  (1, 3, '/'),
+  (3, 1, '/'),
+  (3, 2, '|'),
+  (3, 3, '\\'),
+]
+
+// Returns the segments that the font's sheet draws for each character.
+fn pictured(typeface: Font) -> Map<Char, Int> {
+  match typeface {
+    :seven => read_sheet(seven_sheet, 3, seven_strokes)
+    :fourteen => read_sheet(fourteen_sheet, 5, fourteen_strokes)
+  }
+}
+
+fn read_sheet(sheet: [u8], height: Int, strokes: [(Int, Int, Char)]) -> Map<Char, Int> {
+  var shapes = Map<Char, Int>()
+  rows = sheet.utf8_lossy().lines().map(line => line.char_list())
+  for band in rows.chunks(height + 2) {
+    for at, char in band[0] {
+      if char == ' ' { continue }
+      left = at - at % 8
+      shapes[char] = 0
+      for bit, (row, column, stroke) in strokes {
+        if band[1 + row].get(left + column) == stroke { shapes[char] += 1 << bit }
+      }
+    }
+  }
+
+  shapes
+}
+
+test "every glyph looks like its picture" {
+  typeface = each(Font.all)
+  for char, segments in pictured(typeface) {
+    expect (char, Int(typeface.shape(char))) == (char, segments)
+  }
+}
+
+test "every character in Unicode that has no picture is the placeholder, apart from the space" {
+  typeface = each(Font.all)
+  var drawn = Set<Char>()
+  for code in 0..=0x10ffff {
+    char = Char.of(u32(code)) else continue
+    if typeface.shape(char) != typeface.placeholder() and char != ' ' { drawn.add(char) }
+  }
+
+  expect drawn == Set.of(pictured(typeface).keys())
+}
