@@ -15,7 +15,7 @@
 
 ## Other rules
 - A short text is at the left. Spaces in the file are kept, so they can move it to the right.
-- A long text rests at its start for four steps, scrolls left, and comes around after three blanks. A step is a whole number of frames, so `--speed` is rounded.
+- A long text rests at its start for four steps, scrolls left, and comes around after three blanks. A step is a whole number of frames, so `--speed` is rounded to the nearest step, and a tie goes to the slower one.
 - A new text begins at its start. Saving the same text again doesn't disturb the scroll.
 - A point takes a digit of its own at the start of the text, or after another point. A point after a space lights that space's point.
 - On seven segments, K, M, V, W and X have no glyph. Fourteen segments show every letter as a capital.

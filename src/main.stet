@@ -69,7 +69,18 @@ fn show(options: Options) {
   }
 }
 
+// No other whole number of frames is closer to 1/speed seconds, and a tie goes to the longer step.
+spec fn is_nearest_step(frames: Int, rate: Int, speed: Int) -> Bool {
+  -speed < 2 * (frames * speed - rate) <= speed
+}
+
 fn drive_sign(options: Options, take message: List<Glyph>) {
+  claim before sign.run(display, _) {
+    display.message == old message
+      and display.digits == options.digits
+      and is_nearest_step(display.frames_per_step, options.rate, options.speed)
+  }
+
   frames_per_step = (options.rate + options.speed / 2) / options.speed
   var display = Marquee(message, options.digits, frames_per_step)
   with Line = serial_line.open(options.device.path(), options.baud), Board = SerialBoard() {

@@ -12,7 +12,7 @@ pub type FramesPerStep = Int where it >= 1
 pub type Marquee {
   pub readonly message: List<Glyph>,
   pub readonly digits: Size,
-  frames_per_step: FramesPerStep,
+  pub readonly frames_per_step: FramesPerStep,
   pub readonly position: Size = 0,
   frames_at_position: Size = 0,
 }

@@ -30,6 +30,13 @@ with Sign("message", 2, "--speed", "20", "--rate", "80") as sign:
     period = statistics.median(b - a for a, b in zip(sign.times, sign.times[1:]))
     assert 0.010 < period < 0.016, f"a frame took {period} s, and not 1/80"
 
+# At 100 frames a second, these steps would be 14.3, 12.5, 16.7 and 1.7 frames.
+for speed, step in (7, 14), (8, 13), (6, 17), (60, 2):
+    with Sign("message", 2, "--speed", str(speed)) as sign:
+        sign.wait_until(lambda: len(sign.frames) > 5 * step)
+        assert sign.frames[:5 * step + 1] == (
+            [[ONE, TWO]] * 4 * step + [[TWO, THREE]] * step + [[THREE, 0]]), speed
+
 write("message", "W" * 128)
 with Sign("message", 128, "--segments", "14", "--baud", "921600") as sign:
     sign.wait_until(lambda: len(sign.frames) >= 20)
