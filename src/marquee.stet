@@ -16,18 +16,28 @@ pub type Marquee {
   pub readonly position: Size = 0,
   frames_at_position: Size = 0,
 }
+  // A text never sticks: it hasn't yet been at its position for as long as it's meant to stay.
+  claim @frames_at_position < @stay()
+
+// How many frames the text stays at its present position for.
+spec fn Marquee.stay(self) -> Int {
+  if @position == 0 { 4 * @frames_per_step } else { @frames_per_step }
+}
 
 pub fn Marquee.new(
   take message: List<Glyph>,
   digits: Size,
   frames_per_step: FramesPerStep,
 ) -> Marquee {
+  claim result.position == 0 and result.frames_at_position == 0
+
   Marquee { message, digits, frames_per_step }
 }
 
 // Replaces the message, and goes back to the start.
 pub fn Marquee.show(edit self, take message: List<Glyph>) {
-  claim @message == old message and @position == 0 and @digits == old @digits
+  claim @message == old message and @position == 0 and @frames_at_position == 0
+  claim @digits == old @digits and @frames_per_step == old @frames_per_step
 
   self = Marquee(message, @digits, @frames_per_step)
 }
@@ -37,9 +47,15 @@ pub fn Marquee.next_frame(edit self) -> List<Glyph> {
   claim result.size == @digits
   claim result == window(@message, @digits, old @position)
   claim @message == old @message and @digits == old @digits
+  claim @frames_per_step == old @frames_per_step
 
-  // Scrolling never jumps over a glyph.
-  claim @position == old @position or @position == (old @position + 1) % (@message.size + gap)
+  // Every frame counts toward the stay. When that's over, and only then, the text moves by one
+  // place.
+  claim if old @frames_at_position + 1 == (old self).stay() {
+    @position == (old @position + 1) % (@message.size + 3) and @frames_at_position == 0
+  } else {
+    @position == old @position and @frames_at_position == old @frames_at_position + 1
+  }
 
   frame = window(@message, @digits, @position)
   steps = if @position == 0 { steps_at_start } else { 1 }

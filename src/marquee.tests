@@ -35,3 +35,20 @@ test "a new message is shown from its start, and gets its full rest" {
   marquee.show(letters("XYZ"))
   expect marquee.frames(5) == "XY XY XY XY YZ"
 }
+
+type Few = Int where 1 <= it <= 6
+
+test "a passer-by sees every glyph of a long message go by, lap after lap" (
+  digits: Few,
+  extra: Few,
+  step: Few,
+) {
+  text = "ABCDEFGHIJKL".first_bytes(digits + extra)
+  var marquee = Marquee(letters(text), digits, step)
+
+  // What the leftmost digit shows in each step of a lap.
+  lap = "AAA{text}___".bytes.flat_map(letter => List.filled(step, letter))
+  for _ in 0..3 {
+    expect marquee.frames(lap.size).words().map(frame => frame[0]) == lap
+  }
+}
