@@ -81,6 +81,8 @@ fn drive_sign(options: Options, take message: List<Glyph>) {
       and is_nearest_step(display.frames_per_step, options.rate, options.speed)
   }
 
+  claim before sign.run(_, slot) { slot.micros() == 1_000_000 / (options.rate * options.digits) }
+
   frames_per_step = (options.rate + options.speed / 2) / options.speed
   var display = Marquee(message, options.digits, frames_per_step)
   with Line = serial_line.open(options.device.path(), options.baud), Board = SerialBoard() {

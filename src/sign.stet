@@ -1,5 +1,6 @@
 // Keeps the sign lit, one frame after another.
 import tasks
+import ./board { Board }
 import ./inbox { Inbox }
 import ./marquee { Marquee }
 import ./pacing { Pacer, Slot }
@@ -8,6 +9,20 @@ import ./scan
 // Runs until the task is canceled, and then turns the sign off.
 pub fn run(edit display: Marquee, slot: Slot) {
   claim before scan.show_frame(frame, _) { frame.size == (old display).digits }
+
+  // Each digit is held exactly once: after its commands are sent, and before it's turned off.
+  claim before Pacer.hold(_) {
+    Pacer.hold.calls.size + 1 == Board.enable.calls.size
+      and Board.send.calls.size == Board.enable.calls.size
+      and Board.all_off.calls.size == Board.enable.calls.size
+      and after Board.enable(_) returned _ { Board.send returned :sent }
+  }
+
+  claim before Board.all_off() { Pacer.hold.calls.size == Board.enable.calls.size }
+
+  // Every digit is held for the same slot.
+  claim before Pacer.hold(pacer) { pacer.slot == slot }
+
   claim if succeeds {
     after scan.show_frame(_, _) returned _ { scan.darken returned _ }
   }

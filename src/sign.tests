@@ -2,7 +2,12 @@ import ./board { Board, Digit }
 import ./glyphs { Glyph }
 
 // Notes each glyph's segments as a letter, with a space before each frame.
-type FakeBoard { latched: u8 = 0, is_dark: Bool = true, shown: List<u8> = [] }
+type FakeBoard {
+  latched: u8 = 0,
+  is_dark: Bool = true,
+  shown: List<u8> = [],
+  sent_at: List<MonotonicTime> = [],
+}
 
 FakeBoard is Board {
   fn all_off(edit self) { @is_dark = true }
@@ -14,7 +19,10 @@ FakeBoard is Board {
     @is_dark = false
   }
 
-  fn send(self) -> Board.send { :sent }
+  fn send(edit self) -> Board.send {
+    @sent_at.push(Clock.monotonic())
+    :sent
+  }
 }
 
 with Board = FakeBoard {}, Inbox = inbox.Latest()
@@ -30,6 +38,12 @@ fn frames(text: Str, time: Duration) -> Text {
 
 test "the sign scrolls at the pace of its frames" {
   expect frames("ABCD", 200ms) == "ABC ABC ABC ABC BCD CD_ D__"
+}
+
+test "every digit is lit for one slot, even if it's blank, the last or before a new text" {
+  expect frames_with_edits([(45ms, "A")], 70ms) == "OLD OLD A__"
+  times = Board.sent_at
+  expect times.map(time => time - times[0]) == List.filled_by(10, digit => 10ms * digit)
 }
 
 test "whenever it's stopped, the sign finishes its frame and goes dark" {
