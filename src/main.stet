@@ -13,13 +13,24 @@ import ./inbox { Inbox }
 import ./marquee { Marquee }
 import ./message_file
 import ./protocol { SerialBoard }
-import ./serial_line { Baud, Line }
+import ./serial_line { Baud, Line, SerialLine }
 import ./sign
 import ./scan
 
 // No other code drives the board, so the scan's claims hold for the whole program.
 claim never uses Board.latch except [scan.show_frame]
 claim never uses Board.enable except [scan.show_frame]
+claim never uses Board except [scan.show_frame, scan.darken]
+claim never uses scan.show_frame except [sign.run]
+claim never uses scan.darken except [sign.run]
+claim never uses sign.run except [drive_sign]
+
+// Nor can other code get bytes to the device: by the line, its connection or the device's path.
+claim never uses Line except [SerialBoard.send]
+claim never uses network except [SerialLine.write]
+claim never uses serial_line.open except [drive_sign]
+claim never uses Exec except [serial_line.open]
+claim never uses files except [files.read, Exec.open_stream]
 
 // Shows a file's text on a sign of multiplexed LED digits.
 data Options {
@@ -60,6 +71,8 @@ fn show(options: Options) {
   // The scan has a core to itself, so that a slow disk or a long text can't make the sign flicker.
   with Inbox = inbox.Latest() {
     cores.each(2, core => {
+      claim drive_sign.calls.size <= if core == 0 { 1 } else { 0 }
+
       if core == 0 {
         drive_sign(options, glyphs.encode(typeface, text.char_list()))
       } else {
@@ -82,6 +95,17 @@ fn drive_sign(options: Options, take message: List<Glyph>) {
   }
 
   claim before sign.run(_, slot) { slot.micros() == 1_000_000 / (options.rate * options.digits) }
+
+  // Each write is a lone all-off, or else the three commands that the scan has just given.
+  claim before SerialLine.write(_, bytes) {
+    bytes == [0x80]
+      or (last SerialBoard.latch(_, glyph) returned _
+        and last SerialBoard.enable(_, digit) returned _
+        and protocol.lights(bytes, digit, glyph))
+  }
+
+  // A command always fits in the queue.
+  claim before SerialBoard.add(queue, command) { queue.has_room_for(command) }
 
   frames_per_step = (options.rate + options.speed / 2) / options.speed
   var display = Marquee(message, options.digits, frames_per_step)

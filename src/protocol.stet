@@ -12,6 +12,18 @@ const enable_code: u8 = 0xa0
 // The size of an all-off, a latch and an enable together.
 pub const bytes_per_digit = 6
 
+// Whether these are the bytes that README.md gives for showing a glyph on a digit.
+pub spec fn lights(bytes: [u8], digit: Int, glyph: Glyph) -> Bool {
+  bytes.size == 6
+    and bytes[0] == 0x80
+    and bytes[1] == (if glyph.has_point { 0x91 } else { 0x90 })
+    and bytes[2] < 0x80
+    and bytes[3] < 0x80
+    and bytes[2] + 128 * bytes[3] == glyph.segments
+    and bytes[4] == 0xa0
+    and bytes[5] == digit
+}
+
 fn latch_command(glyph: Glyph) -> [u8; 3] {
   // The board gets back the same glyph, and can't take any of it for a command.
   claim result[0] == 0x90 + if glyph.has_point { 1 } else { 0 }
@@ -25,10 +37,23 @@ fn latch_command(glyph: Glyph) -> [u8; 3] {
 // A board at the other end of the line. The queue is an array, so that adding to it never
 // allocates.
 pub type SerialBoard { queue: [u8; bytes_per_digit], queued: Size }
+  claim @queued <= bytes_per_digit
 
-pub fn SerialBoard.new() -> SerialBoard { SerialBoard { queue: [0; bytes_per_digit], queued: 0 } }
+spec fn SerialBoard.waiting(self) -> [u8] { @queue[..@queued] }
+
+pub spec fn SerialBoard.has_room_for(self, command: [u8]) -> Bool {
+  @queued + command.size <= @queue.size
+}
+
+pub fn SerialBoard.new() -> SerialBoard {
+  claim result.waiting() == []
+
+  SerialBoard { queue: [0; bytes_per_digit], queued: 0 }
+}
 
 fn SerialBoard.add(edit self, command: [u8]) {
+  claim @waiting() == (old self).waiting() + command
+
   for byte in command {
     @queue[@queued] = byte
     @queued += 1
@@ -36,11 +61,30 @@ fn SerialBoard.add(edit self, command: [u8]) {
 }
 
 pub SerialBoard is Board {
-  fn all_off(edit self) { @add([all_off_code]) }
-  fn latch(edit self, glyph: Glyph) { @add(latch_command(glyph)) }
-  fn enable(edit self, digit: Digit) { @add([enable_code, u8(digit)]) }
+  fn all_off(edit self) {
+    claim @waiting() == (old self).waiting() + [0x80]
+
+    @add([all_off_code])
+  }
+
+  fn latch(edit self, glyph: Glyph) {
+    claim @waiting() == (old self).waiting() + latch_command(glyph)
+
+    @add(latch_command(glyph))
+  }
+
+  fn enable(edit self, digit: Digit) {
+    claim @waiting() == (old self).waiting() + [0xa0, u8(digit)]
+
+    @add([enable_code, u8(digit)])
+  }
 
   fn send(edit self) -> Board.send {
+    // What's waiting is written once, and only counts as sent if the line took it.
+    claim before Line.write(bytes) { bytes == (old self).waiting() }
+    claim Line.write.calls.size == 1 and @waiting() == []
+    claim (result is :sent) == Line.write returned :sent
+
     outcome = Line.write(@queue[..@queued])
     @queued = 0
     match outcome {

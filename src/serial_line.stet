@@ -24,6 +24,12 @@ pub type SerialLine { conn: net.Conn }
 
 pub SerialLine is Line {
   fn write(self, bytes: [u8]) -> Line.write {
+    // These bytes are written once, and no others.
+    claim never uses network except [net.write_counted]
+    claim before net.write_counted(_, written, _) { written == bytes }
+    claim net.write_counted.calls.size == 1
+    claim (result is :sent) == any net.write_counted returned outcome { outcome.0 is :sent }
+
     match net.write_counted(@conn, bytes, stall_limit).0 {
       :sent => :sent
       :closed | :malformed => :disconnected
