@@ -104,8 +104,10 @@ fn drive_sign(options: Options, take message: List<Glyph>) {
         and protocol.lights(bytes, digit, glyph))
   }
 
-  // A command always fits in the queue.
-  claim before SerialBoard.add(queue, command) { queue.has_room_for(command) }
+  // A digit's commands begin in an empty queue, so they fit.
+  claim before SerialBoard.all_off(queue) { queue.queued == 0 }
+  claim before SerialBoard.latch(queue, _) { queue.queued == 1 }
+  claim before SerialBoard.enable(queue, _) { queue.queued == 4 }
 
   frames_per_step = (options.rate + options.speed / 2) / options.speed
   var display = Marquee(message, options.digits, frames_per_step)

@@ -36,14 +36,10 @@ fn latch_command(glyph: Glyph) -> [u8; 3] {
 
 // A board at the other end of the line. The queue is an array, so that adding to it never
 // allocates.
-pub type SerialBoard { queue: [u8; bytes_per_digit], queued: Size }
+pub type SerialBoard { queue: [u8; bytes_per_digit], pub readonly queued: Size }
   claim @queued <= bytes_per_digit
 
 spec fn SerialBoard.waiting(self) -> [u8] { @queue[..@queued] }
-
-pub spec fn SerialBoard.has_room_for(self, command: [u8]) -> Bool {
-  @queued + command.size <= @queue.size
-}
 
 pub fn SerialBoard.new() -> SerialBoard {
   claim result.waiting() == []

@@ -1,6 +1,7 @@
 // Keeps the sign lit, one frame after another.
 import tasks
 import ./board { Board }
+import ./glyphs
 import ./inbox { Inbox }
 import ./marquee { Marquee }
 import ./pacing { Pacer, Slot }
@@ -9,6 +10,37 @@ import ./scan
 // Runs until the task is canceled, and then turns the sign off.
 pub fn run(edit display: Marquee, slot: Slot) {
   claim before scan.show_frame(frame, _) { frame.size == (old display).digits }
+
+  // Each frame is one view of one message, taken just after a look in the inbox.
+  claim before scan.show_frame(frame, _) {
+    last Marquee.next_frame(_) returned view
+      and view == frame
+      and Marquee.next_frame.calls.size == scan.show_frame.calls.size + 1
+      and Inbox.collect.calls.size == scan.show_frame.calls.size + 1
+  }
+
+  // That message is the last one that came from the inbox, or else the one that the sign began
+  // with.
+  claim before Marquee.show(_, message) {
+    last Inbox.collect() returned some(new) and new == message
+  }
+
+  claim before Marquee.next_frame(marquee) {
+    if last Inbox.collect() returned some(new) { marquee.message == new and marquee.position == 0 }
+  }
+
+  claim before Marquee.next_frame(marquee) {
+    if Marquee.show called {
+      last Marquee.show(_, message) returned _ and marquee.message == message
+    } else {
+      marquee.message == (old display).message
+    }
+  }
+
+  // The scan never waits for the disk or the log, or encodes a text.
+  claim never uses files
+  claim never uses Log
+  claim never uses glyphs.encode
 
   // Each digit is held exactly once: after its commands are sent, and before it's turned off.
   claim before Pacer.hold(_) {
