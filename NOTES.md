@@ -21,7 +21,7 @@
 - On seven segments, K, M, V, W and X have no glyph. Fourteen segments show every letter as a capital.
 - Accented letters have no glyph. A character is a Unicode code point, so a combining accent or a compound emoji takes more than one placeholder.
 - Bytes that aren't UTF-8 show as the placeholder, and a byte-order mark is dropped.
-- A save counts once the file has been closed or renamed into place, and then left alone for 20 ms. So a file that's rewritten more often than that isn't shown until it pauses.
+- A save counts once the file has been closed or renamed into place, and then left alone for 20 ms, and nobody has it open for writing. So a file that's rewritten more often than that isn't shown until it pauses, and one that's kept open isn't shown until it's closed.
 - An empty file blanks the sign after a second.
 - A change that comes with no close, such as a link that's pointed somewhere else, is noticed within a few seconds, once nobody has the file open for writing. Linux only tells that to the file's owner and root, so for anyone else a save that pauses for over a second counts as finished.
 - The file has to be readable at the start, and is shown as it then is. If it goes missing or can't be read or watched later, the sign keeps its text, and the program says so once and keeps trying.

@@ -1,17 +1,12 @@
 // Follows the message file, and puts each text that has been completely saved in the inbox.
 import file_watch
 import io
-import system
 import tasks
 import unix { ChangeKind }
 import ./font { Font }
 import ./glyphs
 import ./inbox { Inbox }
-import ./message_file
-
-// What has been read only counts if the file then stays untouched for this long. Otherwise another
-// save may have begun, and emptied the file, just before the read.
-const settle_time = 20ms
+import ./message_file { Draft }
 
 // How often to look for changes that the system doesn't report, and to try again after a failure.
 const check_interval = 1s
@@ -53,21 +48,16 @@ pub fn run(path: Path, typeface: Font, shown: Str) {
 // Returns when the watch has to be set up again. Editors often save by renaming a new file over the
 // old one, so it's the folder that is watched.
 fn Follower.watch(edit self) {
-  (folder, name) = locate(@path)
+  (folder, name) = message_file.locate(@path)
   var changes = file_watch.watch_tree_filtered(folder, [], (entry, _) => entry != name)
 
   // Whatever happened before the watch began wasn't seen.
   var state: FileState = :writing, last_read: io.Stat? = none
   while not tasks.is_canceled() {
-    var draft: Text? = none
-    if state is :saved {
-      last_read = io.stat(@path)
-      draft = message_file.read(@path)
-    }
+    draft: Draft? = if state is :saved { Draft.read(@path) } else { none }
+    if draft is some(found) { last_read = found.stat }
 
-    // Linux reports that a file was emptied only once the disk has caught up, so that takes longer
-    // to be sure of.
-    patience = if draft is none or draft == "" { check_interval } else { settle_time }
+    patience = draft?.patience() else check_interval
     news = tasks.limit_waits(patience, () => changes.next_skipping((entry, _) => entry != name))
     if news is some(batch) {
       for change in batch {
@@ -76,23 +66,20 @@ fn Follower.watch(edit self) {
       }
     } else if state is :writing {
       // Some changes, such as a new hard link, aren't followed by a close.
-      if io.is_open_for_writing("{folder}/{name}") != true { state = :saved }
+      if message_file.has_writer(@path) != true { state = :saved }
     } else if io.stat(@path) != last_read {
       // The watch missed a change, as it does when a link is pointed somewhere else.
       return
-    } else if draft is some(text) {
-      @publish(text)
-      state = :handled
+    } else if take draft is some(settled) {
+      // The close that was reported may have been another program's, and not the end of the save.
+      if settled.confirm() is some(text) {
+        @publish(text)
+        state = :handled
+      } else {
+        state = :writing
+      }
     }
   }
-}
-
-// Returns the folder and the name of the file itself, since a link isn't told of edits to its
-// target.
-fn locate(path: Path) -> (Path, Text) {
-  real_path = io.real_path(path)
-  (folder, some(name)) = real_path.cut_last('/') else panic("a real path is absolute")
-  (system.any_path("{folder}/"), name)
 }
 
 fn Follower.publish(edit self, text: Str) {

@@ -72,7 +72,46 @@ test "a half-saved file is never sent, however soon it follows another save" {
     opened.add("WO")
     opened.close()
     wait(5s)
-    expect if pause > settle_time { were_sent(["ONE", "TWO"]) } else { were_sent(["TWO"]) }
+    expect if pause > message_file.settle_time {
+      were_sent(["ONE", "TWO"])
+    } else {
+      were_sent(["TWO"])
+    }
+  })
+}
+
+// Begins to save "1234", and returns the file once it holds "12".
+fn begin_save(path: Path) -> io.File {
+  opened = io.open_to_write(path)
+  opened.resize(0)
+  opened.add("12")
+  opened
+}
+
+fn end_save(take opened: io.File) {
+  opened.add("34")
+  opened.close()
+}
+
+test "another program's close, as by touch, doesn't end a save" {
+  following(() => {
+    saving = begin_save(file)
+    io.open_to_write(file).close()
+    wait(each(50ms, 5s))
+    end_save(saving)
+    wait(30ms)
+    expect were_sent(["1234"])
+  })
+}
+
+test "a file that's renamed into place isn't sent until it has been closed" {
+  following(() => {
+    saving = begin_save("shop/draft")
+    io.rename("shop/draft", file)
+    wait(each(50ms, 5s))
+    end_save(saving)
+    wait(30ms)
+    expect were_sent(["1234"])
   })
 }
 

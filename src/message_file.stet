@@ -1,13 +1,53 @@
 // The file that holds the sign's text.
 import io
+import system
 
-pub fn read(path: Path) -> Text {
+// What has been read only counts if the file then stays untouched for this long. Otherwise another
+// save may have begun, and emptied the file, just before the read.
+pub const settle_time = 20ms
+
+// Linux reports that a file was emptied only once the disk has caught up, so that takes longer to
+// be sure of.
+const long_settle_time = 1s
+
+// What the file held at one moment, which may be half of a save. The text is private, so the only
+// way to get it is to confirm the draft.
+pub type Draft { path: Path, pub readonly stat: io.Stat?, text: Text }
+
+pub fn Draft.read(path: Path) -> Draft {
+  stat = io.stat(path)
+
   // Reading a named pipe or a device might never end.
-  if io.stat(path) is some(stat) and stat.kind is not :file | :folder {
-    fail io.error(path, :not_file)
-  }
+  if stat is some(found) and found.kind is not :file | :folder { fail io.error(path, :not_file) }
+  Draft { path, stat, text: text_of(io.read(path)) }
+}
 
-  text_of(io.read(path))
+// How long to wait before confirming the draft.
+pub fn Draft.patience(self) -> Duration {
+  if @text.is_empty() { long_settle_time } else { settle_time }
+}
+
+// Returns the text, unless a save is under way or has changed the file since it was read.
+pub fn Draft.confirm(take self) -> Text? {
+  // In the other order, a save could end between the two tests and pass both.
+  if has_writer(@path) == true or io.stat(@path) != @stat { return none }
+  @text
+}
+
+pub fn read(path: Path) -> Text { Draft.read(path).text }
+
+// Whether a program has the file open for writing, or none if Linux won't say.
+pub fn has_writer(path: Path) -> Bool? {
+  (folder, name) = locate(path)
+  io.is_open_for_writing("{folder}/{name}")
+}
+
+// Returns the folder and the name of the file itself, since a link isn't told of edits to its
+// target.
+pub fn locate(path: Path) -> (Path, Text) {
+  real_path = io.real_path(path)
+  (folder, some(name)) = real_path.cut_last('/') else panic("a real path is absolute")
+  (system.any_path("{folder}/"), name)
 }
 
 // Joins the file's lines. Bytes that aren't UTF-8 become U+FFFD, which shows as the placeholder.

@@ -7,7 +7,7 @@ import time
 
 from fake_board import Sign, write
 
-NUMERALS = [0x3F, 0x06, 0x5B, 0x4F, 0x66, 0x6D, 0x7D, 0x07, 0x7F, 0x6F, 0x77]
+NUMERALS = [0x3F, 0x06, 0x5B, 0x4F, 0x66, 0x6D, 0x7D, 0x07, 0x7F, 0x6F, 0x77, 0x7C]
 PATH = "shop/message"
 
 
@@ -30,6 +30,15 @@ def slowly(text):
             sign.listen(1.3 if file.tell() == 2 else 0.1)
             file.write(char)
             file.flush()
+
+
+def touched_halfway(text):
+    with open(PATH, "w") as file:
+        file.write(text[:2])
+        file.flush()
+        open(PATH, "a").close()
+        sign.listen(0.3)
+        file.write(text[2:])
 
 
 def then_backdate(text):
@@ -66,7 +75,7 @@ def in_new_folder(text):
 os.mkdir("shop")
 write(PATH, "0000")
 edits = [in_place, by_rename, slowly, then_backdate, by_hard_link, by_new_symlink, in_place,
-         slowly, after_a_named_pipe, in_new_folder]
+         slowly, after_a_named_pipe, in_new_folder, touched_halfway]
 with Sign(PATH, 4) as sign:
     sign.wait_for_frame(frame(0))
     for numeral, edit in enumerate(edits, 1):
