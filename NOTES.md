@@ -24,7 +24,7 @@
 - A save counts once the file has been closed or renamed into place, and then left alone for 20 ms, and nobody has it open for writing. So a file that's rewritten more often than that isn't shown until it pauses, and one that's kept open isn't shown until it's closed.
 - An empty file blanks the sign after a second.
 - A change that comes with no close, such as a link that's pointed somewhere else, is noticed within a few seconds, once nobody has the file open for writing. Linux only tells that to the file's owner and root, so for anyone else a save that pauses for over a second counts as finished.
-- The file has to be readable at the start, and is shown as it then is. If it goes missing or can't be read or watched later, the sign keeps its text, and the program says so once and keeps trying.
+- The file has to be readable at the start. If a save is under way then, the program says so once, and doesn't open the device until the save has ended. If the file goes missing or can't be read or watched later, the sign keeps its text, and the program says so once and keeps trying.
 - A board that takes nothing for two seconds counts as lost. The program doesn't reconnect, so have a supervisor restart it.
 - Nobody but root can open the device while the program has it.
 - SIGINT, SIGTERM, SIGHUP and SIGQUIT let the frame finish, turn the sign off, and then end the program by that signal. Ctrl-Z is ignored.

@@ -66,7 +66,7 @@ fn max_rate(digits: Digits, baud: Baud) -> Int {
 
 fn show(options: Options) {
   typeface: Font = if options.segments == 7 { :seven } else { :fourteen }
-  text = message_file.read(options.message.path())
+  text = message_file.read_when_saved(options.message.path()) else return
 
   // The scan has a core to itself, so that a slow disk or a long text can't make the sign flicker.
   with Inbox = inbox.Latest() {

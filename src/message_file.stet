@@ -1,6 +1,7 @@
 // The file that holds the sign's text.
 import io
 import system
+import tasks
 
 // What has been read only counts if the file then stays untouched for this long. Otherwise another
 // save may have begun, and emptied the file, just before the read.
@@ -9,6 +10,9 @@ pub const settle_time = 20ms
 // Linux reports that a file was emptied only once the disk has caught up, so that takes longer to
 // be sure of.
 const long_settle_time = 1s
+
+// How long to wait at the start before looking again at a file that's being saved.
+const retry_interval = 100ms
 
 // What the file held at one moment, which may be half of a save. The text is private, so the only
 // way to get it is to confirm the draft.
@@ -34,12 +38,42 @@ pub fn Draft.confirm(take self) -> Text? {
   @text
 }
 
-pub fn read(path: Path) -> Text { Draft.read(path).text }
+// Returns the file's text, after waiting for any save that's under way, or none if the task is
+// canceled first. This needs no watch, so the sign can start where one can't be set up.
+pub fn read_when_saved(path: Path) -> Text? {
+  var has_logged = false
+  while not tasks.is_canceled() {
+    text = read_if_saved(path) catch e {
+      if e.reason is not :changed | :canceled { fail e }
+      none
+    }
+
+    if text is not none { return text }
+    if tasks.sleep(retry_interval) is :woke and not has_logged {
+      Log.line("refresher: waiting for a save of the message file to finish")
+      has_logged = true
+    }
+  }
+
+  none
+}
+
+fn read_if_saved(path: Path) -> Text? {
+  draft = Draft.read(path)
+
+  // If Linux won't say who's writing, a long pause is the only sign that a save is over.
+  patience = if has_writer(path) is none { long_settle_time } else { draft.patience() }
+  if tasks.sleep(patience) is :woke { draft.confirm() } else { none }
+}
 
 // Whether a program has the file open for writing, or none if Linux won't say.
 pub fn has_writer(path: Path) -> Bool? {
-  (folder, name) = locate(path)
-  io.is_open_for_writing("{folder}/{name}")
+  {
+    (folder, name) = locate(path)
+    io.is_open_for_writing("{folder}/{name}")
+  } catch io.Error { reason: :denied | :not_utf8, .. } {
+    none
+  }
 }
 
 // Returns the folder and the name of the file itself, since a link isn't told of edits to its

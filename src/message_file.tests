@@ -1,3 +1,15 @@
+import system { FakeDisk, FakeLog }
+
+const file: Path = "shop/message"
+
+fn disk() -> FakeDisk {
+  var fake = FakeDisk.new()
+  fake.files["shop/message"] = "12".bytes
+  fake
+}
+
+with Fs, Disk, FileInfo, FileControl = disk(), Log = FakeLog.new()
+
 test "what an editor adds to a file isn't shown" {
   expect text_of(each("OPEN", "OPEN\n", "OPEN\r\n", "\nOPEN\n\n", "\u{feff}OPEN")) == "OPEN"
 }
@@ -8,3 +20,54 @@ test "lines are joined by a space, and other spacing is kept" {
 
 expect text_of([0x41, 0xff, 0x42]) == "A\u{fffd}B"
 expect text_of("\n") == ""
+
+test "a file that's been saved is read at once" {
+  start = Clock.monotonic()
+  expect read_when_saved(file) == "12"
+  expect Clock.monotonic() - start < 25ms and Log.lines.is_empty()
+}
+
+// Starts reading while the file holds "12", and ends the save after the pause.
+fn read_during_save(pause: Duration) -> Text? {
+  (_, text) = tasks.all(
+    () => {
+      saving = io.open_to_write(file)
+      _ = tasks.sleep(pause)
+      saving.add("34")
+      saving.close()
+    },
+    () => read_when_saved(file),
+  )
+
+  text
+}
+
+test "a save that's under way at the start is waited for, and that's said once" {
+  expect read_during_save(each(1ms, 19ms, 20ms, 21ms, 500ms, 1m)) == "1234"
+  expect Log.lines.size == 1
+}
+
+test "if Linux won't say who's writing, a save may pause for up to a second" {
+  answer = each(FileInfo.has_writer_in.unknown, :failed(:denied))
+  for _ in 0..4 { FileInfo.has_writer_in.answer_next(answer) }
+  expect read_during_save(990ms) == "1234"
+}
+
+test "a file that a save has just emptied isn't taken for an empty message" {
+  Fs.files["shop/message"] = []
+  (text, _) = tasks.all(
+    () => read_when_saved(file),
+    () => {
+      _ = tasks.sleep(990ms)
+      io.save(file, "1234")
+    },
+  )
+
+  expect text == "1234"
+}
+
+test "the wait for a save ends when the program is interrupted" {
+  saving = io.open_to_write(file)
+  expect tasks.limit_waits(each(10ms, 50ms, 1m), () => read_when_saved(file)) is none
+  saving.close()
+}

@@ -91,6 +91,24 @@ with Sign(PATH, 4) as sign:
         "refresher: following the message file again",
     ], log
 
+# A save is under way when the program starts, or when it's interrupted before it has shown anything.
+WAITING = "refresher: waiting for a save of the message file to finish\n"
+with open(PATH, "w") as saving:
+    saving.write("11")
+    saving.flush()
+    with Sign(PATH, 4) as sign:
+        assert sign.process.stderr.readline() == WAITING
+        sign.anodes.clear()  # The board has turned off what an earlier run left on.
+        assert sign.stop(signal.SIGTERM) == "" and not sign.frames
+    with Sign(PATH, 4) as sign:
+        assert sign.process.stderr.readline() == WAITING
+        sign.listen(1.5)
+        saving.write("11")
+        saving.close()
+        sign.wait_for_frame(frame(1))
+        assert sign.stop(signal.SIGTERM) == ""
+        assert sign.changes() == [frame(1)]
+
 # Saves that come close together race with the program's reads.
 write(PATH, "0000")
 with Sign(PATH, 4) as sign:
