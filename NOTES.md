@@ -3,6 +3,7 @@
 ## Open questions about the spec
 - **What's the board's protocol?** The spec calls it the program's own, so README.md defines one. The firmware has to match it.
 - **Is a line break a character with no glyph?** It's taken as the file's layout, since nearly every editor adds one: lines are joined by one space, and empty lines are dropped. A tab has no glyph, and shows as the placeholder.
+- **May the sign run as someone other than the file's owner?** Linux only says who has a file open for writing to its owner and root, on a local disk, so that's how to run it. Elsewhere rule 5 can't be kept in full, and the program does its best: a save counts as finished if another program closes the file in the middle of it, or if it pauses for a minute. If the program didn't see it begin, as at the start, a pause of a second is enough.
 
 ## Rules that must always hold
 1. No digit ever flashes another digit's segments: every anode enable comes after a segment latch that was made while all anodes were off.
@@ -23,7 +24,7 @@
 - Bytes that aren't UTF-8 show as the placeholder, and a byte-order mark is dropped.
 - A save counts once the file has been closed or renamed into place, and then left alone for 20 ms, and nobody has it open for writing. So a file that's rewritten more often than that isn't shown until it pauses, and one that's kept open isn't shown until it's closed.
 - An empty file blanks the sign after a second.
-- A change that comes with no close, such as a link that's pointed somewhere else, is noticed within a few seconds, once nobody has the file open for writing. Linux only tells that to the file's owner and root, so for anyone else a save that pauses for over a second counts as finished.
+- A change that comes with no close, such as a link that's pointed somewhere else, is noticed within a few seconds, once nobody has the file open for writing. If Linux won't say that, a truncation with no close takes a minute.
 - The file has to be readable at the start. If a save is under way then, the program says so once, and doesn't open the device until the save has ended. If the file goes missing or can't be read or watched later, the sign keeps its text, and the program says so once and keeps trying.
 - A board that takes nothing for two seconds counts as lost. The program doesn't reconnect, so have a supervisor restart it.
 - Nobody but root can open the device while the program has it.

@@ -11,17 +11,30 @@ import ./message_file { Draft }
 // How often to look for changes that the system doesn't report, and to try again after a failure.
 const check_interval = 1s
 
+// If Linux won't say who's writing, this is how long a write's close is waited for. There has to be
+// a limit, since a file that's truncated by its name is never closed.
+const longest_pause = 1m
+
 type FileState =
-  | writing  // A save may be under way.
-  | saved    // A save has ended, and its text hasn't been passed on.
+  | writing  // A save has been seen to begin, and not to end.
+  | unsure   // A save may be under way.
+  | saved    // A save seems to have ended, and its text hasn't been passed on.
   | handled
 
 table after_change(state: FileState, change: ChangeKind) -> FileState {
-  _        | :closed_after_write or :moved_here              => :saved
-  :writing | :metadata_changed                               => :writing
-  _        | :metadata_changed                               => :saved
-  _        | :created or :written or :removed or :moved_away => :writing
-  _        | :events_lost or :unreadable or :watch_ended     => :writing
+  _        | :closed_after_write or :moved_here          => :saved
+  _        | :written                                    => :writing
+  :writing | :metadata_changed                           => :writing
+  :unsure  | :metadata_changed                           => :unsure
+  _        | :metadata_changed                           => :saved
+  _        | :created or :removed or :moved_away         => :unsure
+  _        | :events_lost or :unreadable or :watch_ended => :unsure
+}
+
+// Some changes, such as a new hard link, aren't followed by a close.
+fn has_ended_without_close(state: FileState, has_writer: Bool?, quiet_for: Duration) -> Bool {
+  if has_writer is some(is_open) { return not is_open }
+  state is not :writing or quiet_for >= longest_pause
 }
 
 type Follower {
@@ -52,7 +65,7 @@ fn Follower.watch(edit self) {
   var changes = file_watch.watch_tree_filtered(folder, [], (entry, _) => entry != name)
 
   // Whatever happened before the watch began wasn't seen.
-  var state: FileState = :writing, last_read: io.Stat? = none
+  var state: FileState = :unsure, last_read: io.Stat? = none, last_change = Clock.monotonic()
   while not tasks.is_canceled() {
     draft: Draft? = if state is :saved { Draft.read(@path) } else { none }
     if draft is some(found) { last_read = found.stat }
@@ -63,10 +76,13 @@ fn Follower.watch(edit self) {
       for change in batch {
         if change.kind is :watch_ended { return }
         state = after_change(state, change.kind)
+        last_change = Clock.monotonic()
       }
-    } else if state is :writing {
-      // Some changes, such as a new hard link, aren't followed by a close.
-      if message_file.has_writer(@path) != true { state = :saved }
+    } else if state is :writing | :unsure {
+      quiet_for = Clock.monotonic() - last_change
+      if has_ended_without_close(state, message_file.has_writer(@path), quiet_for) {
+        state = :saved
+      }
     } else if io.stat(@path) != last_read {
       // The watch missed a change, as it does when a link is pointed somewhere else.
       return
@@ -76,7 +92,7 @@ fn Follower.watch(edit self) {
         @publish(text)
         state = :handled
       } else {
-        state = :writing
+        state = :unsure
       }
     }
   }

@@ -1,4 +1,5 @@
 import clock { FakeRandom }
+import file_details
 import system { Disks, FakeDisk, FakeLog }
 import unix { FakeWatch }
 
@@ -112,6 +113,41 @@ test "a file that's renamed into place isn't sent until it has been closed" {
     end_save(saving)
     wait(30ms)
     expect were_sent(["1234"])
+  })
+}
+
+// Linux only says who's writing to the file's owner and root.
+fn hide_writers() {
+  file_details.chown(file, 1001, none)
+  Fs.user = 1000
+  expect message_file.has_writer(file) is none
+}
+
+test "if Linux won't say who's writing, a save that was seen to begin may pause for a minute" {
+  hide_writers()
+  following(() => {
+    saving = begin_save(file)
+    wait(59s)
+    end_save(saving)
+    wait(30ms)
+    expect were_sent(["1234"])
+  })
+}
+
+test "a change that has no close is shown in the end, even if Linux won't say who's writing" {
+  (kind, is_hidden, delay) = each(
+    (ChangeKind.written, false, 2s),
+    (ChangeKind.written, true, 62s),
+    (ChangeKind.created, true, 2s),
+    (ChangeKind.events_lost, true, 2s),
+    (ChangeKind.metadata_changed, true, 30ms),
+  )
+  if is_hidden { hide_writers() }
+  following(() => {
+    Fs.files["shop/message"] = "NEW".bytes
+    Watch.after(0s, kind, "shop/message")
+    wait(delay)
+    expect were_sent(["NEW"])
   })
 }
 
