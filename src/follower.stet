@@ -48,6 +48,21 @@ type Follower {
 // Runs until the task is canceled. `shown` is the text that the sign starts with, and whatever goes
 // wrong with the file, the sign keeps the last text that it was given.
 pub fn run(path: Path, typeface: Font, shown: Str) {
+  // The sign is only given the whole of a text that has just been confirmed.
+  claim before Inbox.put(message) {
+    last Draft.confirm(_) returned some(text)
+      and message == glyphs.encode(typeface, text.char_list())
+  }
+
+  // And a draft is only confirmed if the watch has waited since it was read, and reported nothing.
+  claim before Draft.read(from) { from == path }
+  claim before Draft.confirm(draft) {
+    last Draft.read(_) returned latest
+      and identical(latest, draft)
+      and last file_watch.TreeWatch.next_skipping(_, _) returned none
+      and after Draft.read(_) returned _ { file_watch.TreeWatch.next_skipping called }
+  }
+
   var follower = Follower { path, typeface, text: shown }
   while not tasks.is_canceled() {
     follower.watch() catch e {

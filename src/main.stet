@@ -32,6 +32,10 @@ claim never uses serial_line.open except [drive_sign]
 claim never uses Exec except [serial_line.open]
 claim never uses files except [files.read, Exec.open_stream]
 
+// A text only reaches the sign from the follower, and nothing else takes one out of the inbox.
+claim never uses Inbox.put except [follower.run]
+claim never uses Inbox.collect except [sign.run]
+
 // Shows a file's text on a sign of multiplexed LED digits.
 data Options {
   message: cli.File,
@@ -65,6 +69,14 @@ fn max_rate(digits: Digits, baud: Baud) -> Int {
 }
 
 fn show(options: Options) {
+  // The first text, too, is one that has been completely saved.
+  claim before drive_sign(_, message) {
+    any message_file.read_when_saved(_) returned some(text) {
+      message
+        == glyphs.encode(if options.segments == 7 { :seven } else { :fourteen }, text.char_list())
+    }
+  }
+
   typeface: Font = if options.segments == 7 { :seven } else { :fourteen }
   text = message_file.read_when_saved(options.message.path()) else return
 

@@ -19,6 +19,17 @@ const retry_interval = 100ms
 pub type Draft { path: Path, pub readonly stat: io.Stat?, text: Text }
 
 pub fn Draft.read(path: Path) -> Draft {
+  // The stat is from before the read, so a change during the read is noticed.
+  claim before io.stat(of) { of == path and io.read never called }
+  claim before io.read(from, _) { from == path }
+  claim if succeeds {
+    result.path == path
+      and last io.stat(_) returned found
+      and result.stat == found
+      and last io.read(_, _) returned contents
+      and result.text == text_of(contents)
+  }
+
   stat = io.stat(path)
 
   // Reading a named pipe or a device might never end.
@@ -33,7 +44,23 @@ pub fn Draft.patience(self) -> Duration {
 
 // Returns the text, unless a save is under way or has changed the file since it was read.
 pub fn Draft.confirm(take self) -> Text? {
+  claim before has_writer(path) { path == (old self).path }
+
   // In the other order, a save could end between the two tests and pass both.
+  claim before io.stat(path) { path == (old self).path and has_writer returned _ }
+  claim before has_writer(_) { io.stat never called }
+
+  claim if succeeds {
+    if last has_writer(_) returned is_open
+        and is_open != true
+        and last io.stat(_) returned now
+        and now == (old self).stat {
+      result == (old self).text
+    } else {
+      result is none
+    }
+  }
+
   if has_writer(@path) == true or io.stat(@path) != @stat { return none }
   @text
 }
@@ -41,6 +68,21 @@ pub fn Draft.confirm(take self) -> Text? {
 // Returns the file's text, after waiting for any save that's under way, or none if the task is
 // canceled first. This needs no watch, so the sign can start where one can't be set up.
 pub fn read_when_saved(path: Path) -> Text? {
+  claim if succeeds and result is some(text) {
+    last Draft.confirm(_) returned some(saved) and saved == text
+  }
+
+  claim before Draft.read(from) { from == path }
+
+  // A draft is only confirmed once it has been left for 20 ms or more.
+  claim before Draft.confirm(draft) {
+    last Draft.read(_) returned latest
+      and identical(latest, draft)
+      and after Draft.read(_) returned _ {
+        any Timer.sleep(time) returned :woke { time >= 20ms }
+      }
+  }
+
   var has_logged = false
   while not tasks.is_canceled() {
     text = read_if_saved(path) catch e {
@@ -63,11 +105,16 @@ fn read_if_saved(path: Path) -> Text? {
 
   // If Linux won't say who's writing, a long pause is the only sign that a save is over.
   patience = if has_writer(path) is none { long_settle_time } else { draft.patience() }
-  if tasks.sleep(patience) is :woke { draft.confirm() } else { none }
+  if Timer.sleep(patience) is :woke { draft.confirm() } else { none }
 }
 
 // Whether a program has the file open for writing, or none if Linux won't say.
 pub fn has_writer(path: Path) -> Bool? {
+  claim if succeeds { io.is_open_for_writing called or locate failed _ }
+  claim if succeeds {
+    every io.is_open_for_writing(_) returned answer { result == answer }
+  }
+
   {
     (folder, name) = locate(path)
     io.is_open_for_writing("{folder}/{name}")
