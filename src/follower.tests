@@ -204,3 +204,56 @@ test "the sign keeps its text while the file or its folder is gone, and says so 
     expect were_sent(["NEW"]) and Log.lines.size == 2
   })
 }
+
+type Way = in_place | touched_halfway | renamed_when_done | renamed_halfway | removed_first
+
+// These lie on both sides of each time that the follower waits for.
+table Pause | time: Duration {
+  instant   | 0ms
+  unsettled | 19ms
+  settling  | 20ms
+  settled   | 21ms
+  checking  | 1s
+  checked   | 1020ms
+  long      | 3s
+}
+
+data Save { way: Way, halfway: Pause, afterward: Pause }
+type Saves = List<Save> where it.size <= 6
+
+// Writes the number, and then "34".
+fn make_save(number: Int, save: Save) {
+  if save.way is :removed_first { io.remove(file) }
+  target: Path = if save.way is :renamed_when_done | :renamed_halfway { "shop/draft" } else { file }
+  saving = io.open_to_write(target)
+  saving.resize(0)
+  saving.add("{number}")
+  if save.way is :touched_halfway { io.open_to_write(file).close() }
+  if save.way is :renamed_halfway { io.rename(target, file) }
+  wait(save.halfway.time)
+  end_save(saving)
+  if save.way is :renamed_when_done { io.rename(target, file) }
+  wait(save.afterward.time)
+}
+
+test "however saves and reads interleave, only whole texts are sent, in order, up to the last" (
+  saves: Saves,
+  start: Pause,
+) {
+  simulate(
+    only: [],
+    () => tasks.cancel_when(
+      () => {
+        wait(start.time)
+        for number, save in saves { make_save(number, save) }
+        wait(1m)
+      },
+      () => run(file, :fourteen, "OLD"),
+    ),
+  )
+
+  whole = List.filled_by(saves.size, number => glyphs.encode(:fourteen, "{number}34".char_list()))
+  sent = Inbox.put.calls.map(call => call.args.message)
+  expect sent == whole.filter(text => sent.has(text))
+  expect sent.last() == whole.last()
+}

@@ -18,6 +18,47 @@ test "lines are joined by a space, and other spacing is kept" {
   expect text_of("  OPEN\r\n\n9\t5 \n") == "  OPEN 9\t5 "
 }
 
+type Piece =
+  | letter
+  | space
+  | tab
+  | point
+  | accent
+  | stray_byte
+  | lone_return
+  | unix_break
+  | dos_break
+
+table written(piece: Piece) -> List<u8> {
+  :letter      => ['A']
+  :space       => [' ']
+  :tab         => ['\t']
+  :point       => ['.']
+  :accent      => [0xc3, 0xa9]
+  :stray_byte  => [0xff]
+  :lone_return => ['\r', 'B']
+  :unix_break  => ['\n']
+  :dos_break   => ['\r', '\n']
+}
+
+test "nothing in the file vanishes but line breaks, and a run of those is one space" (
+  pieces: List<Piece>,
+) {
+  var expected = "", has_break = false
+  for piece in pieces {
+    if piece is :unix_break | :dos_break {
+      has_break = not expected.is_empty()
+      continue
+    }
+
+    if has_break { expected.add(" ") }
+    has_break = false
+    expected.add(written(piece).utf8_lossy())
+  }
+
+  expect text_of(pieces.flat_map(piece => written(piece))) == expected
+}
+
 expect text_of([0x41, 0xff, 0x42]) == "A\u{fffd}B"
 expect text_of("\n") == ""
 
