@@ -73,11 +73,7 @@ test "a half-saved file is never sent, however soon it follows another save" {
     opened.add("WO")
     opened.close()
     wait(5s)
-    expect if pause > message_file.settle_time {
-      were_sent(["ONE", "TWO"])
-    } else {
-      were_sent(["TWO"])
-    }
+    expect if pause > 20ms { were_sent(["ONE", "TWO"]) } else { were_sent(["TWO"]) }
   })
 }
 
@@ -127,6 +123,7 @@ test "if Linux won't say who's writing, a save that was seen to begin may pause 
   hide_writers()
   following(() => {
     saving = begin_save(file)
+    if each(false, true) { file_details.chmod(file, 0x1b6) }
     wait(59s)
     end_save(saving)
     wait(30ms)
@@ -148,6 +145,29 @@ test "a change that has no close is shown in the end, even if Linux won't say wh
     Watch.after(0s, kind, "shop/message")
     wait(delay)
     expect were_sent(["NEW"])
+  })
+}
+
+test "a link that's pointed at a file in the middle of its save isn't followed until the end" {
+  following(() => {
+    saving = begin_save("elsewhere")
+    file_details.make_symlink("/here/elsewhere", "shop/link")
+    io.rename("shop/link", file)
+    wait(5s)
+    end_save(saving)
+    wait(3s)
+    expect were_sent(["1234"])
+  })
+}
+
+test "an earlier text can be brought back" {
+  following(() => {
+    for text in ["NEW", "OLD"] {
+      overwrite(text)
+      wait(30ms)
+    }
+
+    expect were_sent(["NEW", "OLD"])
   })
 }
 

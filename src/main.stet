@@ -77,6 +77,10 @@ fn show(options: Options) {
     }
   }
 
+  claim before follower.run(path, face, _) {
+    path == options.message.path() and (face is :seven) == (options.segments == 7)
+  }
+
   typeface: Font = if options.segments == 7 { :seven } else { :fourteen }
   text = message_file.read_when_saved(options.message.path()) else return
 

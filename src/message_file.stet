@@ -5,7 +5,7 @@ import tasks
 
 // What has been read only counts if the file then stays untouched for this long. Otherwise another
 // save may have begun, and emptied the file, just before the read.
-pub const settle_time = 20ms
+const settle_time = 20ms
 
 // Linux reports that a file was emptied only once the disk has caught up, so that takes longer to
 // be sure of.

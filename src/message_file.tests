@@ -107,6 +107,11 @@ test "a file that a save has just emptied isn't taken for an empty message" {
   expect text == "1234"
 }
 
+test "a file that keeps changing while it's read is tried again" {
+  Fs.read.answer_next(:failed(:changed))
+  expect read_when_saved(file) == "12" and Log.lines.size == 1
+}
+
 test "the wait for a save ends when the program is interrupted" {
   saving = io.open_to_write(file)
   expect tasks.limit_waits(each(10ms, 50ms, 1m), () => read_when_saved(file)) is none
