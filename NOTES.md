@@ -23,7 +23,7 @@
 - Accented letters have no glyph. A character is a Unicode code point, so a combining accent or a compound emoji takes more than one placeholder.
 - Bytes that aren't UTF-8 show as the placeholder, and a byte-order mark is dropped.
 - A save counts once the file has been closed or renamed into place, and then left alone for 20 ms, and nobody has it open for writing. So a file that's rewritten more often than that isn't shown until it pauses, and one that's kept open isn't shown until it's closed.
-- Each close ends a save, so a text that's written by several commands, or whose writer is killed, shows as far as it got.
+- A save ends when its writer closes the file, so a text that's written by several commands, or whose writer is killed, shows as far as it got.
 - An empty file blanks the sign after a second.
 - A change that comes with no close, such as a link that's pointed somewhere else, is noticed within a few seconds, once nobody has the file open for writing. If Linux won't say that, a truncation with no close takes a minute.
 - The file has to be readable at the start. If a save is under way then, the program says so once, and doesn't open the device until the save has ended. If the file goes missing or can't be read or watched later, the sign keeps its text, and the program says so once and keeps trying.

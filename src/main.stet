@@ -120,7 +120,7 @@ fn drive_sign(options: Options, take message: List<Glyph>) {
         and protocol.lights(bytes, digit, glyph))
   }
 
-  // A digit's commands begin in an empty queue, so they fit.
+  // A digit's commands begin in an empty queue, and nothing comes between them.
   claim before SerialBoard.all_off(queue) { queue.queued == 0 }
   claim before SerialBoard.latch(queue, _) { queue.queued == 1 }
   claim before SerialBoard.enable(queue, _) { queue.queued == 4 }

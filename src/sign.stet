@@ -55,6 +55,9 @@ pub fn run(edit display: Marquee, slot: Slot) {
   // Every digit is held for the same slot.
   claim before Pacer.hold(pacer) { pacer.slot == slot }
 
+  // The sign ends up dark, unless the board has failed.
+  claim fails == any Board.send() returned outcome { outcome is not :sent }
+  claim if succeeds { scan.darken returned _ }
   claim if succeeds {
     after scan.show_frame(_, _) returned _ { scan.darken returned _ }
   }
