@@ -1,12 +1,31 @@
 #!/usr/bin/env python3
-"""Checks that a signal doesn't leave a digit burning."""
+"""Sends every signal that Linux has, and checks that none leaves a digit burning."""
+import resource
 import signal
 
 from fake_board import Sign, write
 
+
+def named(names):
+    return {signal.Signals["SIG" + name] for name in names.split()}
+
+
+# NOTES.md leaves these to the board, since Stet can't catch them.
+UNCATCHABLE = named("KILL STOP TTIN TTOU ABRT BUS FPE ILL SEGV STKFLT SYS TRAP")
+STOPS = named("INT TERM HUP QUIT XCPU")
+
+
+resource.setrlimit(resource.RLIMIT_CORE, (0, 0))
 write("message", "1111")
-with Sign("message", 4) as sign:
-    sign.wait_until(lambda: sign.frames)
-    sign.process.send_signal(signal.SIGUSR1)
-    sign.listen(0.5)
-    assert sign.process.poll() is None or not sign.anodes, "it ended with a digit on"
+for number in sorted(signal.valid_signals() - UNCATCHABLE):
+    with Sign("message", 4) as sign:
+        sign.wait_until(lambda: sign.frames)
+        if number in STOPS:
+            assert sign.stop(number) == ""
+            continue
+        sign.process.send_signal(number)
+        sign.listen(0.05)
+        goal = len(sign.frames) + 5
+        sign.wait_until(lambda: len(sign.frames) >= goal or sign.process.poll() is not None)
+        assert sign.process.poll() is None, f"signal {number} ended it with {sign.anodes} on"
+        assert sign.stop(signal.SIGTERM) == ""
