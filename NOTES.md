@@ -29,4 +29,4 @@
 - The file has to be readable at the start. If a save is under way then, the program says so once, and doesn't open the device until the save has ended. If the file goes missing or can't be read or watched later, the sign keeps its text, and the program says so once and keeps trying.
 - A board that takes nothing for two seconds counts as lost. The program doesn't reconnect, so have a supervisor restart it.
 - Nobody but root can open the device while the program has it.
-- SIGINT, SIGTERM, SIGHUP and SIGQUIT let the frame finish, turn the sign off, and then end the program by that signal. Ctrl-Z is ignored. SIGSTOP, SIGTTIN and SIGTTOU can't be, so they leave it to the board to turn the sign off, as a kill does.
+- SIGINT, SIGTERM, SIGHUP, SIGQUIT and SIGXCPU let the frame finish, turn the sign off, and then end the program by that signal. Other signals, such as Ctrl-Z and SIGUSR1, are ignored. SIGKILL, SIGSTOP, SIGTTIN, SIGTTOU and the signals of a crash, such as SIGABRT, can't be, so they leave it to the board to turn the sign off.

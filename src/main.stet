@@ -5,6 +5,7 @@ import cli
 import cores
 import io
 import sockets
+import unix { SignalKind }
 import ./board { Board }
 import ./follower
 import ./font { Font }
@@ -132,6 +133,13 @@ fn drive_sign(options: Options, take message: List<Glyph>) {
   }
 }
 
+// These turn the sign off and end the program. The rest are ignored where they can be, because a
+// scan that's killed or suspended leaves one digit on.
+const stop_signals: List<SignalKind> = [:int, :term, :hup, :quit, :xcpu]
+
+const ignored_signals =
+  SignalKind.all.filter(signal => signal.can_be_received and not stop_signals.has(signal))
+
 fn main() -> u8 {
   options = cli.read<Options>("refresher") catch e { return cli.report(e) }
   limit = max_rate(options.digits, options.baud)
@@ -144,9 +152,8 @@ fn main() -> u8 {
     )
   }
 
-  (exit_code, received) = sockets.until_signal([:int, :term, :hup, :quit], 5s, () => {
-    // Ctrl-Z is ignored, because a suspended scan would leave one digit on.
-    sockets.receive_signals([:tstp], _ => show(options)) catch e {
+  (exit_code, received) = sockets.until_signal(stop_signals, 5s, () => {
+    sockets.receive_signals(ignored_signals, _ => show(options)) catch e {
       return io.report(1, "refresher: {e}")
     }
 
