@@ -1,3 +1,4 @@
+import file_details
 import system { FakeDisk, FakeLog }
 
 const file: Path = "shop/message"
@@ -86,6 +87,27 @@ fn read_during_save(pause: Duration) -> Text? {
 test "a save that's under way at the start is waited for, and that's said once" {
   expect read_during_save(each(1ms, 19ms, 20ms, 21ms, 500ms, 1m)) == "1234"
   expect Log.lines.size == 1
+}
+
+// A write through a mapping can leave the time as it was, as can one within a tick of the clock.
+test "a save that ends just after the read, with the same size and time, isn't half shown" {
+  Fs.files["shop/message"] = "32".bytes  // Half of it has been overwritten.
+  (_, text) = tasks.all(
+    () => {
+      saving = io.open_to_write(file)
+      modified = saving.stat().modified
+      _ = tasks.sleep(10ms)
+      saving.write_at(1, "4")
+      file_details.set_times(file, modified, modified)
+      saving.close()
+    },
+    () => {
+      _ = tasks.sleep(1ms)
+      read_when_saved(file)
+    },
+  )
+
+  expect text == "34"
 }
 
 test "if Linux won't say who's writing, a save may pause for up to a second" {
