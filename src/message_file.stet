@@ -16,12 +16,25 @@ const retry_interval = 100ms
 
 // What the file held at one moment, which may be half of a save. The text is private, so the only
 // way to get it is to confirm the draft.
-pub type Draft { path: Path, pub readonly stat: io.Stat?, text: Text }
+pub type Draft {
+  path: Path,
+  pub readonly stat: io.Stat?,
+  // Whether a save was under way as the read began, or none if Linux wouldn't say.
+  had_writer: Bool? = none,
+  text: Text,
+}
 
 pub fn Draft.read(path: Path) -> Draft {
   // The stat is from before the read, so a change during the read is noticed.
   claim before io.stat(of) { of == path and io.read never called }
   claim before io.read(from, _) { from == path }
+
+  // A save that began before the stat may never change it, so Linux is asked in between.
+  claim before has_writer(of) { of == path and io.stat returned _ and io.read never called }
+  claim if succeeds {
+    last has_writer(_) returned is_open and result.had_writer == is_open
+  }
+
   claim if succeeds {
     result.path == path
       and last io.stat(_) returned found
@@ -42,7 +55,7 @@ pub fn Draft.patience(self) -> Duration {
   if @text.is_empty() { long_settle_time } else { settle_time }
 }
 
-// Returns the text, unless a save is under way or has changed the file since it was read.
+// Returns the text, unless a save was under way at the read, is now, or has changed the file since.
 pub fn Draft.confirm(take self) -> Text? {
   claim before has_writer(path) { path == (old self).path }
 
@@ -51,7 +64,8 @@ pub fn Draft.confirm(take self) -> Text? {
   claim before has_writer(_) { io.stat never called }
 
   claim if succeeds {
-    if last has_writer(_) returned is_open
+    if (old self).had_writer != true
+        and last has_writer(_) returned is_open
         and is_open != true
         and last io.stat(_) returned now
         and now == (old self).stat {
