@@ -107,7 +107,8 @@ fn Follower.watch(edit self) {
         @publish(text)
         state = :handled
       } else {
-        state = :unsure
+        // A writer still counts for a moment after its close is reported, so it may be gone by now.
+        state = if message_file.has_writer(@path) == false { :saved } else { :unsure }
       }
     }
   }

@@ -112,6 +112,15 @@ test "a file that's renamed into place isn't sent until it has been closed" {
   })
 }
 
+test "a writer that still counts just after its close doesn't delay the text for long" {
+  following(() => {
+    FileInfo.has_writer_in.answer_next(:yes)
+    overwrite("NEW")
+    wait(50ms)
+    expect were_sent(["NEW"])
+  })
+}
+
 // Linux only says who's writing to the file's owner and root.
 fn hide_writers() {
   file_details.chown(file, 1001, none)

@@ -20,7 +20,7 @@ pub type Draft {
   path: Path,
   pub readonly stat: io.Stat?,
   // Whether a save was under way as the read began, or none if Linux wouldn't say.
-  had_writer: Bool? = none,
+  had_writer: Bool?,
   text: Text,
 }
 
@@ -47,7 +47,8 @@ pub fn Draft.read(path: Path) -> Draft {
 
   // Reading a named pipe or a device might never end.
   if stat is some(found) and found.kind is not :file | :folder { fail io.error(path, :not_file) }
-  Draft { path, stat, text: text_of(io.read(path)) }
+  had_writer = has_writer(path)
+  Draft { path, stat, had_writer, text: text_of(io.read(path)) }
 }
 
 // How long to wait before confirming the draft.
@@ -75,7 +76,7 @@ pub fn Draft.confirm(take self) -> Text? {
     }
   }
 
-  if has_writer(@path) == true or io.stat(@path) != @stat { return none }
+  if @had_writer == true or has_writer(@path) == true or io.stat(@path) != @stat { return none }
   @text
 }
 
@@ -118,7 +119,7 @@ fn read_if_saved(path: Path) -> Text? {
   draft = Draft.read(path)
 
   // If Linux won't say who's writing, a long pause is the only sign that a save is over.
-  patience = if has_writer(path) is none { long_settle_time } else { draft.patience() }
+  patience = if draft.had_writer is none { long_settle_time } else { draft.patience() }
   if Timer.sleep(patience) is :woke { draft.confirm() } else { none }
 }
 
