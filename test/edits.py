@@ -109,6 +109,19 @@ with open(PATH, "w") as saving:
         assert sign.stop(signal.SIGTERM) == ""
         assert sign.changes() == [frame(1)]
 
+# Whatever the file is called, the watch sees a save. Without it, one takes over a second to appear.
+for name in b"caf\xe9", "café".encode(), b"[a]* \\\n":
+    write(name, "0000")
+    with Sign(name, 4) as sign:
+        sign.listen(1.5)
+        delays = []
+        for numeral in 1, 2, 3:
+            write(name, str(numeral) * 4)
+            start = time.monotonic()
+            sign.wait_for_frame(frame(numeral))
+            delays.append(time.monotonic() - start)
+        assert min(delays) < 0.9, (name, delays)
+
 # Saves that come close together race with the program's reads.
 write(PATH, "0000")
 with Sign(PATH, 4) as sign:
