@@ -1,6 +1,7 @@
 // Follows the message file, and puts each text that has been completely saved in the inbox.
 import file_watch
 import io
+import system
 import tasks
 import unix { ChangeKind }
 import ./font { Font }
@@ -76,7 +77,8 @@ pub fn run(path: Path, typeface: Font, shown: Str) {
 // Returns when the watch has to be set up again. Editors often save by renaming a new file over the
 // old one, so it's the folder that is watched.
 fn Follower.watch(edit self) {
-  (folder, name) = message_file.locate(@path)
+  (folder, escaped_name) = message_file.locate(@path)
+  name = system.raw_name_bytes(escaped_name)
   var changes = file_watch.watch_tree_filtered(folder, [], (entry, _) => entry != name)
 
   // Whatever happened before the watch began wasn't seen.
