@@ -160,12 +160,32 @@ test "a change that has no close is shown in the end, even if Linux won't say wh
 test "a link that's pointed at a file in the middle of its save isn't followed until the end" {
   following(() => {
     saving = begin_save("elsewhere")
-    file_details.make_symlink("/here/elsewhere", "shop/link")
-    io.rename("shop/link", file)
+    point_at("/here/elsewhere")
     wait(5s)
     end_save(saving)
     wait(3s)
     expect were_sent(["1234"])
+  })
+}
+
+fn point_at(target: Path) {
+  file_details.make_symlink(target, "shop/link")
+  io.rename("shop/link", file)
+}
+
+test "a link is followed to a new file while its old one is still being written" {
+  io.save("ticker", "OLD")
+  point_at("/here/ticker")
+  following(() => {
+    ticker = io.open_to_write("ticker")
+    io.save("closed", "NEW")
+    point_at("/here/closed")
+    for _ in 0..10 {
+      ticker.add("1")
+      wait(500ms)
+    }
+
+    expect were_sent(["NEW"])
   })
 }
 
