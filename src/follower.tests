@@ -306,3 +306,57 @@ test "however saves and reads interleave, only whole texts are sent, in order, u
   expect sent == whole.filter(text => sent.has(text))
   expect sent.last() == whole.last()
 }
+
+// The ways to change the text, when the file is a link to signs/today/text.
+type Route = overwritten | link_repointed | link_replaced | upper_folder_replaced
+
+// Returns the folder that the link's first target is in afterward.
+fn change_text(route: Route, text: Str) -> Path {
+  io.make_folders("next/today")
+  io.save("next/today/text", text)
+  match route {
+    :overwritten => overwrite(text)
+    :link_repointed => point_at("/here/next/today/text")
+    :link_replaced => io.rename("next/today/text", file)
+    :upper_folder_replaced => {
+      io.rename("signs", "retired")
+      io.rename("next", "signs")
+      return "retired/today"
+    }
+  }
+
+  "signs/today"
+}
+
+type Noise = silence | neighbor_saved | folder_touched | former_file_saved | former_file_kept_open
+
+fn make_noise(noise: Noise, folder: Path) {
+  match noise {
+    :silence => {}
+    :neighbor_saved => io.save("{folder}/neighbor", "OTHER")
+    :folder_touched => file_details.chmod(folder, 0x1ed)
+    :former_file_saved => io.save("{folder}/text", "OTHER")
+    :former_file_kept_open => io.open_to_write("{folder}/text").add("OTHER")
+  }
+}
+
+test "however the text is changed, it's sent within seconds, whatever goes on beside it" {
+  (route, noise) = (each(Route.all), each(Noise.all))
+
+  // A file that's overwritten is still the message, so there's no former one.
+  if route is :overwritten and noise is :former_file_saved | :former_file_kept_open { return }
+
+  (text, interval) = (each("NEW", ""), each(10ms, 500ms, 1500ms))
+  io.make_folders("signs/today")
+  io.save("signs/today/text", "OLD")
+  point_at("/here/signs/today/text")
+  following(() => {
+    folder = change_text(route, text)
+    for _ in 0..4500 / interval.ms() {
+      make_noise(noise, folder)
+      wait(interval)
+    }
+
+    expect were_sent([text])
+  })
+}
