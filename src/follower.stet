@@ -3,7 +3,7 @@ import file_watch
 import io
 import system
 import tasks
-import unix { ChangeKind }
+import unix { Change, ChangeKind }
 import ./font { Font }
 import ./glyphs
 import ./inbox { Inbox }
@@ -36,6 +36,30 @@ table after_change(state: FileState, change: ChangeKind) -> FileState {
 fn has_ended_without_close(state: FileState, has_writer: Bool?, quiet_for: Duration) -> Bool {
   if has_writer is some(is_open) { return not is_open }
   state is not :writing or quiet_for >= longest_pause
+}
+
+// Where the file really is, once links have been followed.
+type Place { folder: Path, folder_id: (Int, Int)?, name: List<u8> }
+
+fn Place.new(path: Path) -> Place {
+  (folder, name) = message_file.locate(path)
+  folder_id = io.stat(folder).map(stat => (stat.device, stat.inode))
+  Place { folder, folder_id, name: system.raw_name_bytes(name) }
+}
+
+// Whether the path now leads somewhere else. One that leads nowhere may be in the middle of a save.
+fn Place.was_left_by(self, path: Path) -> Bool {
+  now = Place(path) catch io.Error { reason: :missing, .. } { return false }
+  now.folder_id != @folder_id or now.name != @name
+}
+
+// Waits for changes that may concern the file. The folder's own mode and times don't.
+fn next_changes(edit changes: file_watch.TreeWatch, name: [u8]) -> List<Change>? {
+  loop {
+    var batch = try changes.next_skipping((entry, _) => entry != name)
+    batch.retain(change => not (change.name.is_empty() and change.kind is :metadata_changed))
+    if not batch.is_empty() { return batch }
+  }
 }
 
 type Follower {
@@ -77,9 +101,8 @@ pub fn run(path: Path, typeface: Font, shown: Str) {
 // Returns when the watch has to be set up again. Editors often save by renaming a new file over the
 // old one, so it's the folder that is watched.
 fn Follower.watch(edit self) {
-  (folder, escaped_name) = message_file.locate(@path)
-  name = system.raw_name_bytes(escaped_name)
-  var changes = file_watch.watch_tree_filtered(folder, [], (entry, _) => entry != name)
+  place = Place(@path)
+  var changes = file_watch.watch_tree_filtered(place.folder, [], (entry, _) => entry != place.name)
 
   // Whatever happened before the watch began wasn't seen.
   var state: FileState = :unsure, last_read: io.Stat? = none, last_change = Clock.monotonic()
@@ -88,8 +111,11 @@ fn Follower.watch(edit self) {
     if draft is some(found) { last_read = found.stat }
 
     patience = draft?.patience() else check_interval
-    news = tasks.limit_waits(patience, () => changes.next_skipping((entry, _) => entry != name))
+    news = tasks.limit_waits(patience, () => next_changes(edit changes, place.name))
     if news is some(batch) {
+      // A file that's no longer the message may never be quiet.
+      if place.was_left_by(@path) { return }
+
       for change in batch {
         if change.kind is :watch_ended { return }
         state = after_change(state, change.kind)
