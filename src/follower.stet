@@ -88,6 +88,14 @@ pub fn run(path: Path, typeface: Font, shown: Str) {
       and after Draft.read(_) returned _ { file_watch.TreeWatch.next_skipping called }
   }
 
+  // Nor is a report about the file ever passed over: the file is read again first.
+  claim before Draft.confirm(_) {
+    after file_watch.TreeWatch.next_skipping(_, _) returned some(batch) {
+      Draft.read called
+        or batch.all(change => change.name.is_empty() and change.kind is :metadata_changed)
+    }
+  }
+
   var follower = Follower { path, typeface, text: shown }
   while not tasks.is_canceled() {
     follower.watch() catch e {

@@ -24,6 +24,10 @@ pub fn Pacer.hold(edit self) {
       }
   }
 
+  // The deadline is over when the sleep is, so the next hold meets the condition above.
+  claim last Clock.monotonic() returned lit
+    and any Timer.sleep(turn) returned _ { @deadline - lit <= turn }
+
   now = Clock.monotonic()
   @deadline = next_deadline(@deadline, now, @slot)
 
