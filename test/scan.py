@@ -3,6 +3,7 @@
 import os
 import signal
 import statistics
+import subprocess
 
 from fake_board import POINT, Sign, write
 
@@ -42,6 +43,23 @@ with Sign("message", 128, "--segments", "14", "--baud", "921600") as sign:
     sign.wait_until(lambda: len(sign.frames) >= 20)
     assert sign.stop(signal.SIGTERM) == ""
     assert sign.changes() == [[0x2836] * 128]
+
+# A second copy is refused, even as root, before it has sent anything or changed the line's speed.
+write("other", "2222")
+with Sign("message", 4, "--baud", "57600") as sign:
+    sign.wait_until(lambda: sign.frames)
+    device = os.ttyname(sign.slave)
+    with subprocess.Popen([os.environ["PROGRAM"], "other", "--device", device, "--digits", "4"],
+                          stderr=subprocess.PIPE, text=True) as second:
+        try:
+            sign.wait_until(lambda: second.poll() is not None)
+        finally:
+            second.kill()
+        assert second.returncode == 1
+        assert second.stderr.read() == f'refresher: "{device}": ' + "it's busy\n"
+    assert sign.baud() == 57600
+    assert sign.stop(signal.SIGTERM) == ""
+    assert sign.changes() == [[BARS] * 4]
 
 with Sign("message", 4) as sign:
     sign.wait_until(lambda: sign.frames)
