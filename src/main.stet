@@ -31,7 +31,8 @@ claim never uses Line except [SerialBoard.send]
 claim never uses network except [SerialLine.write]
 claim never uses serial_line.open except [drive_sign]
 claim never uses Exec except [serial_line.open]
-claim never uses files except [files.read, Exec.open_stream]
+claim never uses files except [files.read, Exec.open_stream, io.open_to_write, io.File.lock]
+claim never uses io.open_to_write except [serial_line.open]
 
 // A text only reaches the sign from the follower, and nothing else takes one out of the inbox.
 claim never uses Inbox.put except [follower.run]

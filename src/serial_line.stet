@@ -20,7 +20,8 @@ pub port Line {
   write(bytes: [u8]) within forever -> sent | disconnected | stalled
 }
 
-pub type SerialLine { conn: net.Conn }
+// The lock lasts for as long as its file is open.
+pub type SerialLine { conn: net.Conn, locked: io.File }
 
 pub SerialLine is Line {
   fn write(self, bytes: [u8]) -> Line.write {
@@ -53,7 +54,10 @@ pub fn open(device: Path, baud: Baud) -> SerialLine {
     :failed(reason) => fail io.error(device, reason)
   }
 
-  // Another program's bytes would be mixed in among the commands.
+  // Another program's bytes would be mixed in among the commands. Exclusive mode doesn't keep root
+  // out, so there's a lock too.
+  locked = io.open_to_write(device, create: false)
+  locked.lock(0s)
   if Exec.control_line(line, :exclusive(true)) is :failed(reason) { fail io.error(device, reason) }
   if Exec.set_modes(line, modes) is :failed(reason) { fail io.error(device, reason) }
   if Exec.control_line(line, :speed(baud)) is :failed(reason) { fail io.error(device, reason) }
@@ -68,7 +72,7 @@ pub fn open(device: Path, baud: Baud) -> SerialLine {
     fail error.other("{device.display()} runs at {speed} baud, and not at {baud}")
   }
 
-  SerialLine { conn: line }
+  SerialLine { conn: line, locked }
 }
 
 fn not_serial(device: Path) -> error.Error {
