@@ -32,7 +32,7 @@ claim never uses network except [SerialLine.write]
 claim never uses serial_line.open except [drive_sign]
 claim never uses Exec except [serial_line.open]
 claim never uses files except [files.read, Exec.open_stream, io.open_to_write, io.File.lock]
-claim never uses io.open_to_write except [serial_line.open]
+claim never uses io.open_to_write except [serial_line.lock]
 
 // A text only reaches the sign from the follower, and nothing else takes one out of the inbox.
 claim never uses Inbox.put except [follower.run]
@@ -129,6 +129,7 @@ fn drive_sign(options: Options, take message: List<Glyph>) {
 
   frames_per_step = (options.rate + options.speed / 2) / options.speed
   var display = Marquee(message, options.digits, frames_per_step)
+  _lock = serial_line.lock(options.device.path())
   with Line = serial_line.open(options.device.path(), options.baud), Board = SerialBoard() {
     sign.run(edit display, 1s / (options.rate * options.digits))
   }

@@ -20,8 +20,7 @@ pub port Line {
   write(bytes: [u8]) within forever -> sent | disconnected | stalled
 }
 
-// The lock lasts for as long as its file is open.
-pub type SerialLine { conn: net.Conn, locked: io.File }
+pub type SerialLine { conn: net.Conn }
 
 pub SerialLine is Line {
   fn write(self, bytes: [u8]) -> Line.write {
@@ -40,6 +39,14 @@ pub SerialLine is Line {
   }
 }
 
+// Keeps a second copy of the program out until the result is dropped, which exclusive mode doesn't
+// do for root. io.lock would make a plain file in place of a device that's unplugged.
+pub fn lock(device: Path) -> io.File {
+  opened = io.open_to_write(device, create: false)
+  opened.lock(0s)
+  opened
+}
+
 // Opens the device for raw output, with eight data bits, no parity and one stop bit.
 pub fn open(device: Path, baud: Baud) -> SerialLine {
   line = match Exec.open_stream(device, :writes) {
@@ -54,10 +61,7 @@ pub fn open(device: Path, baud: Baud) -> SerialLine {
     :failed(reason) => fail io.error(device, reason)
   }
 
-  // Another program's bytes would be mixed in among the commands. Exclusive mode doesn't keep root
-  // out, so there's a lock too.
-  locked = io.open_to_write(device, create: false)
-  locked.lock(0s)
+  // Another program's bytes would be mixed in among the commands.
   if Exec.control_line(line, :exclusive(true)) is :failed(reason) { fail io.error(device, reason) }
   if Exec.set_modes(line, modes) is :failed(reason) { fail io.error(device, reason) }
   if Exec.control_line(line, :speed(baud)) is :failed(reason) { fail io.error(device, reason) }
@@ -72,7 +76,7 @@ pub fn open(device: Path, baud: Baud) -> SerialLine {
     fail error.other("{device.display()} runs at {speed} baud, and not at {baud}")
   }
 
-  SerialLine { conn: line, locked }
+  SerialLine { conn: line }
 }
 
 fn not_serial(device: Path) -> error.Error {

@@ -5,7 +5,6 @@ with Exec = FakeExec.new(), Fs, Disk, FileInfo, FileControl = FakeDisk.new()
 
 // The device starts with every flag set the wrong way, and five bits in a character.
 fn plug_in() {
-  Fs.files["/dev/ttyS0"] = []
   Exec.streams.push("/dev/ttyS0")
   var modes = exec.TerminalModes { control: 0 }
   modes.set(exec.TerminalFlag.all, true)
@@ -35,12 +34,13 @@ test "a device that's missing or isn't a serial line is refused" {
   expect refusal().contains("isn't a serial device")
 }
 
-test "a line that's in use is refused and left as it is, until it's free again" {
-  plug_in()
-  first = open("/dev/ttyS0", 57_600)
-  expect refusal().contains("it's busy") and Exec.line.speed == 57_600
+test "a device can't be locked while it's missing or in use" {
+  expect lock("/dev/ttyS0") fails io.Error { reason: :missing, .. }
+  Fs.files["/dev/ttyS0"] = []
+  first = lock("/dev/ttyS0")
+  expect lock("/dev/ttyS0") fails io.Error { reason: :busy, .. }
   _ = take first
-  expect refusal() == "it opened"
+  _ = lock("/dev/ttyS0")
 }
 
 test "a driver may only be a little off the speed" {
