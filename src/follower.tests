@@ -360,3 +360,86 @@ test "however the text is changed, it's sent within seconds, whatever goes on be
     expect were_sent([text])
   })
 }
+
+const being_written: Text =
+  "refresher: the message file is still being written, so the sign keeps its text"
+
+const following_again: Text = "refresher: following the message file again"
+
+test "a save that's held open is reported once, after 5 to 7 s, and so is the next one" {
+  following(() => {
+    var texts = List<Text>(), log = List<Text>()
+    for text in ["2222", "3333", "3333"] {
+      saving = io.open_to_write(file)
+      saving.resize(0)
+      saving.add(text)
+      wait(4999ms)
+      expect Log.lines == log
+
+      log.push(being_written)
+      wait(2s)
+      expect Log.lines == log
+      wait(13s)
+      expect Log.lines == log and were_sent(texts.map(sent => sent[..]))
+
+      saving.close()
+      wait(30ms)
+      texts.push_unique(text)
+      log.push(following_again)
+      expect Log.lines == log and were_sent(texts.map(sent => sent[..]))
+    }
+  })
+}
+
+test "nothing is said of a save that ends in time, or of a file that's open but unchanged" {
+  following(() => {
+    saving = begin_save(file)
+    wait(each(2s, 4900ms))
+    end_save(saving)
+    wait(30ms)
+    expect were_sent(["1234"])
+
+    holder = io.open_to_write(file)
+    if each(false, true) {
+      file_details.chmod(file, 0x1b6)
+      io.open_to_write(file).close()
+      Watch.after(0s, :events_lost, "shop/message")
+    }
+
+    wait(10s)
+    holder.close()
+    wait(10s)
+    expect were_sent(["1234"]) and Log.lines.is_empty()
+  })
+}
+
+test "a file that never rests is reported once, counting from its first change" {
+  following(() => {
+    for round in 1..=22 {
+      saving = io.open_to_write(file)
+      saving.resize(0)
+      wait(450ms)
+      saving.add("2222")
+      saving.close()
+      if 450ms * round < 5s { expect Log.lines.is_empty() }
+      if 450ms * round > 6500ms { expect Log.lines == [being_written] }
+    }
+
+    expect were_sent([])
+    wait(30ms)
+    expect were_sent(["2222"]) and Log.lines == [being_written, following_again]
+  })
+}
+
+test "whole saves, four times a second, all appear and nothing is said" {
+  following(() => {
+    for number in 1..=40 {
+      overwrite("{number}")
+      wait(250ms)
+      expect Inbox.put.calls.size == number
+    }
+
+    wait(10s)
+    expect Log.lines.is_empty()
+  })
+}
