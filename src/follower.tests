@@ -443,3 +443,99 @@ test "whole saves, four times a second, all appear and nothing is said" {
     expect Log.lines.is_empty()
   })
 }
+
+type Action =
+  | written_and_kept_open
+  | opened_unchanged
+  | closed
+  | saved_in_place
+  | saved_by_rename
+  | linked_to_open_file
+  | written_unreported
+  | removed
+
+table Gap   | time: Duration {
+  unsettled | 10ms
+  brief     | 450ms
+  checked   | 1500ms
+  long      | 4s
+  overdue   | 8s
+}
+
+data Step { action: Action, afterward: Gap }
+type Steps = List<Step> where it.size <= 8
+
+// Returns whether the message file was changed. `held` is the file that's being kept open.
+fn act(action: Action, text: Str, edit held: io.File?) -> Bool {
+  if action is :opened_unchanged | :written_unreported | :removed and not io.exists(file) {
+    return false
+  }
+
+  if action is :written_and_kept_open | :closed | :linked_to_open_file {
+    if held.take() is some(opened) { opened.close() }
+  }
+
+  match action {
+    :written_and_kept_open => held = write_and_keep_open(file, text)
+    :opened_unchanged => if held is none { held = io.open_to_write(file) }
+    :closed => {}
+    :saved_in_place => overwrite(text)
+    :saved_by_rename => io.save(file, text)
+    :linked_to_open_file => {
+      target: Path = if io.is_same_file(file, "one") { "/here/two" } else { "/here/one" }
+      held = write_and_keep_open(target, text)
+      point_at(target)
+    }
+    :written_unreported => Fs.files[io.real_path(file).trim_prefix("/here/")] = text.bytes
+    :removed => io.remove(file)
+  }
+
+  action is not :opened_unchanged | :closed
+}
+
+fn write_and_keep_open(path: Path, text: Str) -> io.File {
+  opened = io.open_to_write(path)
+  opened.resize(0)
+  opened.add(text)
+  opened
+}
+
+// Someone who makes edits, and looks at the sign and the log ten times a second.
+type Shopkeeper { waiting_since: MonotonicTime? = none, texts_seen: Int = 0, lines_seen: Int = 0 }
+
+fn Shopkeeper.look_on(edit self, time: Duration) {
+  for _ in 0..time.ms().ceil_div(100) {
+    wait(min(time, 100ms))
+    waited = @waiting_since.map(start => Clock.monotonic() - start) else 0s
+    for at in @lines_seen..Log.lines.size {
+      expect Log.lines[at] != being_written or waited >= 5s
+      expect at == 0 or Log.lines[at] != Log.lines[at - 1]
+    }
+
+    @lines_seen = Log.lines.size
+    has_reason = Log.lines.last() is some(line) and line.ends_with("so the sign keeps its text")
+    if Inbox.put.calls.size > @texts_seen {
+      @texts_seen = Inbox.put.calls.size
+      @waiting_since = none
+    }
+
+    if @waiting_since is none { expect not has_reason } else { expect has_reason or waited < 7s }
+  }
+}
+
+test "whatever is done to the file, an edit is shown or reported in 7 s, with no false alarm" (
+  steps: Steps,
+) {
+  following(() => {
+    var shopkeeper = Shopkeeper {}, held: io.File? = none
+    for number, step in steps {
+      if act(step.action, "8".repeat(number + 5), edit held) {
+        shopkeeper.waiting_since = shopkeeper.waiting_since else Clock.monotonic()
+      }
+
+      shopkeeper.look_on(step.afterward.time)
+    }
+
+    shopkeeper.look_on(8s)
+  })
+}
