@@ -7,7 +7,8 @@ import unix { Change, ChangeKind }
 import ./font { Font }
 import ./glyphs
 import ./inbox { Inbox }
-import ./message_file { Draft }
+import ./message_file { Draft, Save }
+import ./status { Status }
 
 // How often to look for changes that the system doesn't report, and to try again after a failure.
 const check_interval = 1s
@@ -65,18 +66,18 @@ fn next_changes(edit changes: file_watch.TreeWatch, name: [u8]) -> List<Change>?
 type Follower {
   path: Path,
   typeface: Font,
-  text: Text,
-  // The last failure that was logged, so that it isn't logged again every second.
-  problem: Text? = none,
+  // The last save that counted.
+  shown: Save,
+  status: Status,
 }
 
 // Runs until the task is canceled. `shown` is the text that the sign starts with, and whatever goes
 // wrong with the file, the sign keeps the last text that it was given.
-pub fn run(path: Path, typeface: Font, shown: Str) {
+pub fn run(path: Path, typeface: Font, shown: Save) {
   // The sign is only given the whole of a text that has just been confirmed.
   claim before Inbox.put(message) {
-    last Draft.confirm(_) returned some(text)
-      and message == glyphs.encode(typeface, text.char_list())
+    last Draft.confirm(_) returned some(save)
+      and message == glyphs.encode(typeface, save.text.char_list())
   }
 
   // And a draft is only confirmed if the watch has waited since it was read, and reported nothing.
@@ -96,7 +97,7 @@ pub fn run(path: Path, typeface: Font, shown: Str) {
     }
   }
 
-  var follower = Follower { path, typeface, text: shown }
+  var follower = Follower { path, typeface, shown, status: Status() }
   while not tasks.is_canceled() {
     follower.watch() catch e {
       if tasks.is_canceled() { return }
@@ -115,7 +116,8 @@ fn Follower.watch(edit self) {
   // Whatever happened before the watch began wasn't seen.
   var state: FileState = :unsure, last_read: io.Stat? = none, last_change = Clock.monotonic()
   while not tasks.is_canceled() {
-    draft: Draft? = if state is :saved { Draft.read(@path) } else { none }
+    @report_long_wait()
+    draft: Draft? = if state is :saved { @read() } else { none }
     if draft is some(found) { last_read = found.stat }
 
     patience = draft?.patience() else check_interval
@@ -128,6 +130,7 @@ fn Follower.watch(edit self) {
         if change.kind is :watch_ended { return }
         state = after_change(state, change.kind)
         last_change = Clock.monotonic()
+        if change.kind is :written { @status.note_change(last_change) }
       }
     } else if state is :writing | :unsure {
       quiet_for = Clock.monotonic() - last_change
@@ -139,8 +142,8 @@ fn Follower.watch(edit self) {
       return
     } else if take draft is some(settled) {
       // The close that was reported may have been another program's, and not the end of the save.
-      if settled.confirm() is some(text) {
-        @publish(text)
+      if settled.confirm() is some(save) {
+        @publish(save)
         state = :handled
       } else {
         // A writer still counts for a moment after its close is reported, so it may be gone by now.
@@ -150,18 +153,36 @@ fn Follower.watch(edit self) {
   }
 }
 
-fn Follower.publish(edit self, text: Str) {
-  if @problem.take() is not none { Log.line("refresher: following the message file again") }
+// The watch doesn't report every change, and not all that it reports is one, so this looks too.
+fn Follower.report_long_wait(edit self) {
+  if io.stat(@path) != @shown.stat { @status.note_change(Clock.monotonic()) }
+  @status.report_long_wait(Clock.monotonic())
+}
+
+fn Follower.read(edit self) -> Draft {
+  draft = Draft.read(@path)
+
+  // A write can leave the size and the time as they were.
+  if not draft.holds(@shown.text) { @status.note_change(Clock.monotonic()) }
+  draft
+}
+
+fn Follower.publish(edit self, take save: Save) {
+  @status.note_save()
 
   // Saving the same text again mustn't make a scrolling message jump back to its start.
-  if text == @text { return }
-  @text = text
-  _ = Inbox.put(glyphs.encode(@typeface, text.char_list()))
+  is_new = save.text != @shown.text
+  @shown = save
+  if is_new {
+    _ = Inbox.put(glyphs.encode(@typeface, @shown.text.char_list()))
+  }
 }
 
 fn Follower.report(edit self, failure: io.Error) {
-  problem = "{failure}"
-  if @problem == problem { return }
-  Log.line("refresher: {failure}, so the sign keeps its text")
-  @problem = problem
+  // A file that changes while it's read is only being saved.
+  if failure.reason is :changed {
+    @status.note_change(Clock.monotonic())
+  } else {
+    @status.report_failure(failure)
+  }
 }

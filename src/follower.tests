@@ -17,13 +17,17 @@ with Fs, Disk, Disks, FileInfo, FileControl = disk(),
   Log = FakeLog.new(),
   Inbox = inbox.Latest()
 
+// The sign starts with this text, from the file as it is now.
+fn first_save() -> Save { Save { text: "OLD", stat: io.stat(file) } }
+
 fn following(story: fn() fails io.Error) {
+  first = first_save()
   tasks.cancel_when(
     () => {
       wait(5s)
       story()
     },
-    () => run(file, :fourteen, "OLD"),
+    () => run(file, :fourteen, first),
   )
 }
 
@@ -267,11 +271,11 @@ table Pause | time: Duration {
   long      | 3s
 }
 
-data Save { way: Way, halfway: Pause, afterward: Pause }
-type Saves = List<Save> where it.size <= 6
+data Edit { way: Way, halfway: Pause, afterward: Pause }
+type Saves = List<Edit> where it.size <= 6
 
 // Writes the number, and then "34".
-fn make_save(number: Int, save: Save) {
+fn make_save(number: Int, save: Edit) {
   if save.way is :removed_first { io.remove(file) }
   target: Path = if save.way is :renamed_when_done | :renamed_halfway { "shop/draft" } else { file }
   saving = io.open_to_write(target)
@@ -289,6 +293,7 @@ test "however saves and reads interleave, only whole texts are sent, in order, u
   saves: Saves,
   start: Pause,
 ) {
+  first = first_save()
   simulate(
     only: [],
     () => tasks.cancel_when(
@@ -297,7 +302,7 @@ test "however saves and reads interleave, only whole texts are sent, in order, u
         for number, save in saves { make_save(number, save) }
         wait(1m)
       },
-      () => run(file, :fourteen, "OLD"),
+      () => run(file, :fourteen, first),
     ),
   )
 
@@ -441,6 +446,54 @@ test "whole saves, four times a second, all appear and nothing is said" {
 
     wait(10s)
     expect Log.lines.is_empty()
+  })
+}
+
+test "a file that's open when the follower starts is only reported if it has changed" {
+  first = first_save()
+  is_changed = each(false, true)
+  holder = io.open_to_write(file)
+  if is_changed { holder.add("ER") }
+  tasks.cancel_when(() => wait(7s), () => run(file, :fourteen, first))
+  expect Log.lines == if is_changed { [being_written] } else { [] }
+}
+
+test "a change that leaves the size and the time as they were is reported too" {
+  following(() => {
+    holder = io.open_to_write(file)
+    if each(false, true) {
+      Watch.after(0s, :written, "shop/message")
+    } else {
+      Fs.read.answer_next(:ok("NEW\n".bytes))
+      io.open_to_write(file).close()
+    }
+
+    wait(7s)
+    expect Log.lines == [being_written]
+    holder.close()
+  })
+}
+
+test "a file that changes while it's read is only being saved, so nothing is said" {
+  following(() => {
+    Fs.read.answer_next(:failed(:changed))
+    overwrite("NEW")
+    wait(3s)
+    expect were_sent(["NEW"]) and Log.lines.is_empty()
+  })
+}
+
+test "a file that comes back and is kept open is reported as that, and not as missing" {
+  following(() => {
+    io.remove(file)
+    wait(1m)
+    saving = begin_save(file)
+    wait(4999ms)
+    expect Log.lines.size == 1
+    wait(2s)
+    end_save(saving)
+    wait(30ms)
+    expect Log.lines[1..] == [being_written, following_again]
   })
 }
 

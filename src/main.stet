@@ -73,9 +73,11 @@ fn max_rate(digits: Digits, baud: Baud) -> Int {
 fn show(options: Options) {
   // The first text, too, is one that has been completely saved.
   claim before drive_sign(_, message) {
-    any message_file.read_when_saved(_) returned some(text) {
-      message
-        == glyphs.encode(if options.segments == 7 { :seven } else { :fourteen }, text.char_list())
+    any message_file.read_when_saved(_) returned some(save) {
+      message == glyphs.encode(
+        if options.segments == 7 { :seven } else { :fourteen },
+        save.text.char_list(),
+      )
     }
   }
 
@@ -84,7 +86,7 @@ fn show(options: Options) {
   }
 
   typeface: Font = if options.segments == 7 { :seven } else { :fourteen }
-  text = message_file.read_when_saved(options.message.path()) else return
+  first = message_file.read_when_saved(options.message.path()) else return
 
   // The scan has a core to itself, so that a slow disk or a long text can't make the sign flicker.
   with Inbox = inbox.Latest() {
@@ -92,9 +94,9 @@ fn show(options: Options) {
       claim drive_sign.calls.size <= if core == 0 { 1 } else { 0 }
 
       if core == 0 {
-        drive_sign(options, glyphs.encode(typeface, text.char_list()))
+        drive_sign(options, glyphs.encode(typeface, first.text.char_list()))
       } else {
-        follower.run(options.message.path(), typeface, text)
+        follower.run(options.message.path(), typeface, first)
       }
     })
   }

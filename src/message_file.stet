@@ -24,6 +24,9 @@ pub type Draft {
   text: Text,
 }
 
+// A text that has been completely saved, and how the file looked when it held it.
+pub data Save { text: Text, stat: io.Stat? }
+
 pub fn Draft.read(path: Path) -> Draft {
   // The stat is from before the read, so a change during the read is noticed.
   claim before io.stat(of) { of == path and io.read never called }
@@ -51,13 +54,15 @@ pub fn Draft.read(path: Path) -> Draft {
   Draft { path, stat, had_writer, text: text_of(io.read(path)) }
 }
 
+pub fn Draft.holds(self, text: Str) -> Bool { @text == text }
+
 // How long to wait before confirming the draft.
 pub fn Draft.patience(self) -> Duration {
   if @text.is_empty() { long_settle_time } else { settle_time }
 }
 
-// Returns the text, unless a save was under way at the read, is now, or has changed the file since.
-pub fn Draft.confirm(take self) -> Text? {
+// Returns none if a save was under way at the read, is now, or has changed the file since.
+pub fn Draft.confirm(take self) -> Save? {
   claim before has_writer(path) { path == (old self).path }
 
   // In the other order, a save could end between the two tests and pass both.
@@ -70,21 +75,21 @@ pub fn Draft.confirm(take self) -> Text? {
         and is_open != true
         and last io.stat(_) returned now
         and now == (old self).stat {
-      result == (old self).text
+      result is some(save) and save.text == (old self).text and save.stat == now
     } else {
       result is none
     }
   }
 
   if @had_writer == true or has_writer(@path) == true or io.stat(@path) != @stat { return none }
-  @text
+  Save { text: @text, stat: @stat }
 }
 
 // Returns the file's text, after waiting for any save that's under way, or none if the task is
 // canceled first. This needs no watch, so the sign can start where one can't be set up.
-pub fn read_when_saved(path: Path) -> Text? {
-  claim if succeeds and result is some(text) {
-    last Draft.confirm(_) returned some(saved) and saved == text
+pub fn read_when_saved(path: Path) -> Save? {
+  claim if succeeds and result is some(save) {
+    last Draft.confirm(_) returned some(confirmed) and confirmed == save
   }
 
   claim before Draft.read(from) { from == path }
@@ -100,12 +105,12 @@ pub fn read_when_saved(path: Path) -> Text? {
 
   var has_logged = false
   while not tasks.is_canceled() {
-    text = read_if_saved(path) catch e {
+    save = read_if_saved(path) catch e {
       if e.reason is not :changed | :canceled { fail e }
       none
     }
 
-    if text is not none { return text }
+    if save is not none { return save }
     if tasks.sleep(retry_interval) is :woke and not has_logged {
       Log.line("refresher: waiting for a save of the message file to finish")
       has_logged = true
@@ -115,7 +120,7 @@ pub fn read_when_saved(path: Path) -> Text? {
   none
 }
 
-fn read_if_saved(path: Path) -> Text? {
+fn read_if_saved(path: Path) -> Save? {
   draft = Draft.read(path)
 
   // If Linux won't say who's writing, a long pause is the only sign that a save is over.

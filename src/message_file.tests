@@ -65,7 +65,7 @@ expect text_of("\n") == ""
 
 test "a file that's been saved is read at once" {
   start = Clock.monotonic()
-  expect read_when_saved(file) == "12"
+  expect read_when_saved(file)?.text == "12"
   expect Clock.monotonic() - start < 25ms and Log.lines.is_empty()
 }
 
@@ -78,7 +78,7 @@ fn read_during_save(pause: Duration) -> Text? {
       saving.add("34")
       saving.close()
     },
-    () => read_when_saved(file),
+    () => read_when_saved(file)?.text,
   )
 
   text
@@ -103,7 +103,7 @@ test "a save that ends just after the read, with the same size and time, isn't h
     },
     () => {
       _ = tasks.sleep(1ms)
-      read_when_saved(file)
+      read_when_saved(file)?.text
     },
   )
 
@@ -119,7 +119,7 @@ test "if Linux won't say who's writing, a save may pause for up to a second" {
 test "a file that a save has just emptied isn't taken for an empty message" {
   Fs.files["shop/message"] = []
   (text, _) = tasks.all(
-    () => read_when_saved(file),
+    () => read_when_saved(file)?.text,
     () => {
       _ = tasks.sleep(990ms)
       io.save(file, "1234")
@@ -131,7 +131,7 @@ test "a file that a save has just emptied isn't taken for an empty message" {
 
 test "a file that keeps changing while it's read is tried again" {
   Fs.read.answer_next(:failed(:changed))
-  expect read_when_saved(file) == "12" and Log.lines.size == 1
+  expect read_when_saved(file)?.text == "12" and Log.lines.size == 1
 }
 
 test "the wait for a save ends when the program is interrupted" {

@@ -1,0 +1,55 @@
+// Tells whoever edits the message file why the sign doesn't show it, and says each thing once.
+import io
+
+// A change that has waited this long, with no save counting, is reported.
+const longest_silent_wait = 5s
+
+type Problem = being_written | failed(Text)
+
+pub type Status {
+  // When the first change was noticed that has been neither saved nor explained by a failure.
+  waiting_since: MonotonicTime?,
+  // What was last logged, if no save has counted since.
+  problem: Problem?,
+}
+
+pub fn Status.new() -> Status { Status { waiting_since: none, problem: none } }
+
+pub fn Status.note_change(edit self, now: MonotonicTime) {
+  // Later changes don't put off the report, or a file that never rests would never get one.
+  claim @waiting_since == ((old @waiting_since) else now) and @problem == old @problem
+
+  if @waiting_since is none { @waiting_since = now }
+}
+
+pub fn Status.report_long_wait(edit self, now: MonotonicTime) {
+  claim @waiting_since == old @waiting_since
+  claim if @waiting_since is some(start) and now - start >= 5s {
+    @problem == :being_written
+      and Log.line.calls.size == if old @problem == :being_written { 0 } else { 1 }
+  } else {
+    @problem == old @problem and Log.line never called
+  }
+
+  start = @waiting_since else return
+  if now - start < longest_silent_wait or @problem == :being_written { return }
+  Log.line("refresher: the message file is still being written, so the sign keeps its text")
+  @problem = :being_written
+}
+
+pub fn Status.report_failure(edit self, failure: io.Error) {
+  @waiting_since = none
+  problem: Problem = :failed("{failure}")
+  if @problem == problem { return }
+  Log.line("refresher: {failure}, so the sign keeps its text")
+  @problem = problem
+}
+
+// A save has counted, so the next wait or failure is a new one.
+pub fn Status.note_save(edit self) {
+  claim @waiting_since is none and @problem is none
+  claim Log.line.calls.size == if old @problem is none { 0 } else { 1 }
+
+  @waiting_since = none
+  if @problem.take() is not none { Log.line("refresher: following the message file again") }
+}
