@@ -592,3 +592,44 @@ test "whatever is done to the file, an edit is shown or reported in 7 s, with no
     shopkeeper.look_on(8s)
   })
 }
+
+fn refuse_watches() { Fs.max_watches = 0 }
+
+const no_watch: Text =
+  "refresher: the message file can't be watched, so it's being checked every second"
+
+test "with no watch, saves appear within 3 s, and the lack of one is reported once" {
+  refuse_watches()
+  following(() => {
+    overwrite("2222")
+    wait(3s)
+    expect were_sent(["2222"])
+
+    wait(10s)
+    io.save(file, "3333")
+    wait(3s)
+    expect were_sent(["2222", "3333"]) and Log.lines == [no_watch]
+  })
+}
+
+test "with no watch, a slow save is reported and shown whole, and a watch is used once it can be" {
+  refuse_watches()
+  following(() => {
+    wait(each(0ms, 10ms, 500ms, 990ms))
+    saving = begin_save(file)
+    wait(4999ms)
+    expect Log.lines == [no_watch]
+    wait(2s)
+    expect Log.lines == [no_watch, being_written]
+    wait(3s)
+    end_save(saving)
+    wait(3s)
+    expect were_sent(["1234"])
+
+    Fs.max_watches = none
+    wait(3s)
+    overwrite("NEW")
+    wait(30ms)
+    expect were_sent(["1234", "NEW"]) and Log.lines == [no_watch, being_written, following_again]
+  })
+}
