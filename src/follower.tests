@@ -292,7 +292,9 @@ fn make_save(number: Int, save: Edit) {
 test "however saves and reads interleave, only whole texts are sent, in order, up to the last" (
   saves: Saves,
   start: Pause,
+  has_watch: Bool,
 ) {
+  if not has_watch { refuse_watches() }
   first = first_save()
   simulate(
     only: [],
@@ -351,6 +353,7 @@ test "however the text is changed, it's sent within seconds, whatever goes on be
   // A file that's overwritten is still the message, so there's no former one.
   if route is :overwritten and noise is :former_file_saved | :former_file_kept_open { return }
 
+  if each(false, true) { refuse_watches() }
   (text, interval) = (each("NEW", ""), each(10ms, 500ms, 1500ms))
   io.make_folders("signs/today")
   io.save("signs/today/text", "OLD")
@@ -506,6 +509,8 @@ type Action =
   | linked_to_open_file
   | written_unreported
   | removed
+  | watches_refused
+  | watches_allowed
 
 table Gap   | time: Duration {
   unsettled | 10ms
@@ -541,9 +546,11 @@ fn act(action: Action, text: Str, edit held: io.File?) -> Bool {
     }
     :written_unreported => Fs.files[io.real_path(file).trim_prefix("/here/")] = text.bytes
     :removed => io.remove(file)
+    :watches_refused => refuse_watches()
+    :watches_allowed => Fs.max_watches = none
   }
 
-  action is not :opened_unchanged | :closed
+  action is not :opened_unchanged | :closed | :watches_refused | :watches_allowed
 }
 
 fn write_and_keep_open(path: Path, text: Str) -> io.File {
@@ -557,6 +564,8 @@ fn write_and_keep_open(path: Path, text: Str) -> io.File {
 type Shopkeeper { waiting_since: MonotonicTime? = none, texts_seen: Int = 0, lines_seen: Int = 0 }
 
 fn Shopkeeper.look_on(edit self, time: Duration) {
+  is_saved = io.exists(file) and message_file.has_writer(file) == false
+  last_action = Clock.monotonic()
   for _ in 0..time.ms().ceil_div(100) {
     wait(min(time, 100ms))
     waited = @waiting_since.map(start => Clock.monotonic() - start) else 0s
@@ -566,19 +575,23 @@ fn Shopkeeper.look_on(edit self, time: Duration) {
     }
 
     @lines_seen = Log.lines.size
-    has_reason = Log.lines.last() is some(line) and line.ends_with("so the sign keeps its text")
+    has_reason = Log.lines.last_where(line => line != no_watch) is some(latest)
+      and latest.ends_with("so the sign keeps its text")
     if Inbox.put.calls.size > @texts_seen {
       @texts_seen = Inbox.put.calls.size
       @waiting_since = none
     }
 
     if @waiting_since is none { expect not has_reason } else { expect has_reason or waited < 7s }
+    if is_saved and Clock.monotonic() - last_action >= 3s { expect @waiting_since is none }
   }
 }
 
-test "whatever is done to the file, an edit is shown or reported in 7 s, with no false alarm" (
+test "any save is shown in 3 s, and any other edit reported in 7 s, with no false alarm" (
   steps: Steps,
+  has_watch: Bool,
 ) {
+  if not has_watch { refuse_watches() }
   following(() => {
     var shopkeeper = Shopkeeper {}, held: io.File? = none
     for number, step in steps {
@@ -631,5 +644,46 @@ test "with no watch, a slow save is reported and shown whole, and a watch is use
     overwrite("NEW")
     wait(30ms)
     expect were_sent(["1234", "NEW"]) and Log.lines == [no_watch, being_written, following_again]
+  })
+}
+
+type WatchFault = no_watches_left | no_watchers_left | folder_unreadable | watch_fails
+
+test "however the watch fails, saves appear, and only the lack of a watch is reported" {
+  fault = each(WatchFault.all)
+  for _ in 0..20 {
+    match fault {
+      :no_watches_left => refuse_watches()
+      :no_watchers_left => Watch.open.answer_next(:failed(:too_many))
+      :folder_unreadable => Watch.add.answer_next(:failed(:denied))
+      :watch_fails => Watch.read.answer_next(:failed(:other))
+    }
+  }
+
+  following(() => {
+    overwrite("NEW")
+    wait(3s)
+    expect were_sent(["NEW"])
+    wait(1m)
+    expect Log.lines == [no_watch]
+  })
+}
+
+test "with no watch, saves keep appearing, even if they come in step with the checks" {
+  refuse_watches()
+  (writing, resting) = each((0ms, 250ms), (500ms, 500ms), (800ms, 200ms), (1500ms, 500ms))
+  following(() => {
+    wait(each(5ms, 300ms, 700ms))
+    for number in 1..=20 {
+      saving = io.open_to_write(file)
+      saving.resize(0)
+      wait(writing)
+      saving.add("{number}")
+      saving.close()
+      wait(resting)
+      expect Inbox.put.calls.size >= ((writing + resting) * number).ms() / 3000
+    }
+
+    expect Log.lines == [no_watch]
   })
 }
