@@ -7,7 +7,7 @@
 - **Does the board turn the sign off after 100 ms of silence?** Rule 7 depends on it when the program is killed, crashes, runs out of memory or is suspended, as by SIGTTOU if it logs in the background under `stty tostop`. Starting it after `trap '' TTIN TTOU` rules out those two signals.
 - **How even does the brightness have to be?** Rule 2 is kept as equal slots, but the few microseconds between frames go to the last digit and come off the first. On a modeled line, that's about 2% each way with 16 digits at 115200 baud, and 18% with 128 at 921600. A faster `--baud` shrinks it. The alternative is for the board to time each digit.
 - **Should half of a text be shown if its writer is killed?** It is, since that looks like a finished save. The alternative is to accept only a save by rename, or one that ends in a line break.
-- **Should edits be shown when no watch can be set up,** as when the system has run out of them? They aren't, and the program says so. It could look at the file every second instead. Edits also wait while standard error is blocked, as by Ctrl-S.
+- **May edits wait while standard error is blocked,** as by Ctrl-S? They do.
 - **Is there a longest text?** None is set. Loading one takes about nine times its size in memory, and replacing one of 50 MB holds up the scan once for some 4 ms, against rule 6.
 
 ## Rules that must always hold
@@ -15,7 +15,7 @@
 2. No digit is skipped or brighter than the rest: a frame enables every digit exactly once, in scan order.
 3. Every text fills the sign exactly, with one glyph for each digit, padded or windowed.
 4. No character vanishes: one that has no glyph shows as the placeholder, and never as a blank.
-5. An edit never makes the sign glitch: a frame shows the old text or the new one, and never a mixture or a half-saved file.
+5. An edit never makes the sign glitch: a frame shows the old text or the new one, and never a mixture or a half-saved file, with a watch or without one.
 6. The sign looks steady: preparing a digit never allocates or frees memory, and loading a message doesn't hold up the scan.
 7. Interrupting the program never leaves one digit burning.
 8. An old text never stays up without a reason: an edit that the program has noticed is either shown, or reported within seven seconds.
@@ -35,7 +35,9 @@
 - A save ends when its writer closes the file, so a text that's written by several commands, or whose writer is killed, shows as far as it got.
 - An empty file blanks the sign once it has been left alone for a second.
 - A change that comes with no close, such as a link that's pointed somewhere else, is noticed within a few seconds, once nobody has the file open for writing. If Linux won't say that, a truncation with no close takes a minute.
-- The file has to be readable at the start. If a save is under way then, the program says so once, and doesn't open the device until the save has ended. If the file goes missing or can't be read or watched later, the sign keeps its text, and the program says so once and keeps trying.
+- The file has to be readable at the start. If a save is under way then, the program says so once, and doesn't open the device until the save has ended. If the file goes missing or can't be read later, the sign keeps its text, and the program says so once and keeps trying.
+- If a watch can't be set up, or fails, for any reason, the program says so once and reads the file every second. While a change is waiting, it looks ten times a second. A save has to pass the same checks as the first text, and appears within three seconds.
+- The program keeps trying for a watch, and says nothing when it gets one, or loses it again.
 - A board that takes nothing for two seconds counts as lost. The program doesn't reconnect, so have a supervisor restart it.
 - The program needs permission to read and write the device. While it has it, a second copy is refused, and nobody but root can open it.
 - SIGINT, SIGTERM, SIGHUP, SIGQUIT and SIGXCPU let the frame finish, turn the sign off, and then end the program by that signal. Other signals, such as Ctrl-Z and SIGUSR1, are ignored. SIGKILL, SIGSTOP, SIGTTIN, SIGTTOU and the signals of a crash, such as SIGABRT, can't be, so they leave it to the board to turn the sign off.

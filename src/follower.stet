@@ -54,6 +54,10 @@ fn Place.was_left_by(self, path: Path) -> Bool {
   now.folder_id != @folder_id or now.name != @name
 }
 
+fn Place.watch(self) -> file_watch.TreeWatch {
+  file_watch.watch_tree_filtered(@folder, [], (entry, _) => entry != @name)
+}
+
 // Waits for changes that may concern the file. The folder's own mode and times don't.
 fn next_changes(edit changes: file_watch.TreeWatch, name: [u8]) -> List<Change>? {
   loop {
@@ -80,8 +84,30 @@ pub fn run(path: Path, typeface: Font, shown: Save) {
       and message == glyphs.encode(typeface, save.text.char_list())
   }
 
-  // And a draft is only confirmed if the watch has waited since it was read, and reported nothing.
+  // Drafts only come from the message file, and are only confirmed in these two ways.
   claim before Draft.read(from) { from == path }
+  claim never uses Draft.confirm except [Follower.watch, Follower.check]
+
+  var follower = Follower { path, typeface, shown, status: Status() }
+  while not tasks.is_canceled() {
+    follower.follow() catch e {
+      if tasks.is_canceled() { return }
+      follower.report(e)
+      _ = tasks.sleep(check_interval)
+    }
+  }
+}
+
+type NoWatch { cause: io.Error }
+
+fn Follower.follow(edit self) {
+  @watch() catch NoWatch(lack) { @poll(lack.cause) }
+}
+
+// Returns when the watch has to be set up again. Editors often save by renaming a new file over the
+// old one, so it's the folder that is watched.
+fn Follower.watch(edit self) {
+  // A draft is only confirmed if the watch has waited since it was read, and reported nothing.
   claim before Draft.confirm(draft) {
     last Draft.read(_) returned latest
       and identical(latest, draft)
@@ -97,21 +123,8 @@ pub fn run(path: Path, typeface: Font, shown: Save) {
     }
   }
 
-  var follower = Follower { path, typeface, shown, status: Status() }
-  while not tasks.is_canceled() {
-    follower.watch() catch e {
-      if tasks.is_canceled() { return }
-      follower.report(e)
-      _ = tasks.sleep(check_interval)
-    }
-  }
-}
-
-// Returns when the watch has to be set up again. Editors often save by renaming a new file over the
-// old one, so it's the folder that is watched.
-fn Follower.watch(edit self) {
-  place = Place(@path)
-  var changes = file_watch.watch_tree_filtered(place.folder, [], (entry, _) => entry != place.name)
+  place = Place(@path) catch cause { fail NoWatch { cause } }
+  var changes = place.watch() catch cause { fail NoWatch { cause } }
 
   // Whatever happened before the watch began wasn't seen.
   var state: FileState = :unsure, last_read: io.Stat? = none, last_change = Clock.monotonic()
@@ -121,7 +134,10 @@ fn Follower.watch(edit self) {
     if draft is some(found) { last_read = found.stat }
 
     patience = draft?.patience() else check_interval
-    news = tasks.limit_waits(patience, () => next_changes(edit changes, place.name))
+    news = tasks.limit_waits(patience, () => next_changes(edit changes, place.name)) catch cause {
+      fail NoWatch { cause }
+    }
+
     if news is some(batch) {
       // A file that's no longer the message may never be quiet.
       if place.was_left_by(@path) { return }
@@ -151,6 +167,50 @@ fn Follower.watch(edit self) {
       }
     }
   }
+}
+
+// Checks the file once, and returns when it's time to try for a watch again.
+fn Follower.poll(edit self, cause: io.Error) {
+  start = Clock.monotonic()
+  @report_long_wait()
+  @check() catch e {
+    if e.reason is not :missing or @status.has_failure() { fail e }
+
+    // An editor may only have moved the file aside for a moment.
+    @report_long_wait()
+    _ = tasks.sleep(check_interval)
+    if io.exists(@path) { return }
+    fail e
+  }
+
+  // Only now is it known that the trouble is with the watch, and not with the file.
+  if cause.reason is not :missing | :canceled { @status.report_no_watch() }
+  @report_long_wait()
+
+  // At a steady pace, every check could land in the middle of a script's next save.
+  rest = if @status.is_waiting() { 0s } else { check_interval - (Clock.monotonic() - start) }
+  _ = tasks.sleep(max(rest, message_file.retry_interval))
+}
+
+// The file is read even if it looks the same, since a save can keep the size and the time.
+fn Follower.check(edit self) {
+  // A draft is only confirmed as the first text is: after 20 ms or more, and after a second if
+  // Linux wouldn't say who's writing.
+  claim before Draft.confirm(draft) {
+    last Draft.read(_) returned latest
+      and identical(latest, draft)
+      and after Draft.read(_) returned found {
+        any Timer.sleep(time) returned :woke {
+          time >= if found.had_writer is none { 1s } else { 20ms }
+        }
+      }
+  }
+
+  if @status.is_waiting() and message_file.has_writer(@path) == true { return }
+  save = @read().confirm_unwatched() else return
+
+  // Such a save may also have begun and ended around the read, which only a watch would report.
+  if save.text == @shown.text or @read().holds(save.text) { @publish(save) }
 }
 
 // The watch doesn't report every change, and not all that it reports is one, so this looks too.

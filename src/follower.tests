@@ -560,30 +560,37 @@ fn write_and_keep_open(path: Path, text: Str) -> io.File {
   opened
 }
 
-// Someone who makes edits, and looks at the sign and the log ten times a second.
-type Shopkeeper { waiting_since: MonotonicTime? = none, texts_seen: Int = 0, lines_seen: Int = 0 }
+// Someone who makes edits, and looks at the sign and the log ten times a second. Each edit's text
+// is longer than the one before, so a text's size says which edits it has caught up with.
+type Shopkeeper { unseen_edits: List<(Int, MonotonicTime)> = [], lines_seen: Int = 0 }
+
+fn Shopkeeper.waited(self) -> Duration {
+  @unseen_edits.first().map(((_, made)) => Clock.monotonic() - made) else 0s
+}
 
 fn Shopkeeper.look_on(edit self, time: Duration) {
   is_saved = io.exists(file) and message_file.has_writer(file) == false
   last_action = Clock.monotonic()
   for _ in 0..time.ms().ceil_div(100) {
     wait(min(time, 100ms))
-    waited = @waiting_since.map(start => Clock.monotonic() - start) else 0s
     for at in @lines_seen..Log.lines.size {
-      expect Log.lines[at] != being_written or waited >= 5s
+      expect Log.lines[at] != being_written or @waited() >= 5s
       expect at == 0 or Log.lines[at] != Log.lines[at - 1]
     }
 
     @lines_seen = Log.lines.size
+    shown_size = Inbox.put.calls.last()?.args.message.size else 0
+    @unseen_edits.retain(((size, _)) => size > shown_size)
     has_reason = Log.lines.last_where(line => line != no_watch) is some(latest)
       and latest.ends_with("so the sign keeps its text")
-    if Inbox.put.calls.size > @texts_seen {
-      @texts_seen = Inbox.put.calls.size
-      @waiting_since = none
+
+    if @unseen_edits.is_empty() {
+      expect not has_reason
+    } else {
+      expect has_reason or @waited() < 7s
     }
 
-    if @waiting_since is none { expect not has_reason } else { expect has_reason or waited < 7s }
-    if is_saved and Clock.monotonic() - last_action >= 3s { expect @waiting_since is none }
+    if is_saved and Clock.monotonic() - last_action >= 3s { expect @unseen_edits.is_empty() }
   }
 }
 
@@ -595,8 +602,9 @@ test "any save is shown in 3 s, and any other edit reported in 7 s, with no fals
   following(() => {
     var shopkeeper = Shopkeeper {}, held: io.File? = none
     for number, step in steps {
-      if act(step.action, "8".repeat(number + 5), edit held) {
-        shopkeeper.waiting_since = shopkeeper.waiting_since else Clock.monotonic()
+      (size, start) = (number + 5, Clock.monotonic())
+      if act(step.action, "8".repeat(size), edit held) {
+        shopkeeper.unseen_edits.push((size, start))
       }
 
       shopkeeper.look_on(step.afterward.time)
@@ -685,5 +693,77 @@ test "with no watch, saves keep appearing, even if they come in step with the ch
     }
 
     expect Log.lines == [no_watch]
+  })
+}
+
+test "with no watch, a save appears within 3 s, even if it's empty or Linux won't say who's writing" {
+  refuse_watches()
+  if each(false, true) { hide_writers() }
+  text = each("1234", "")
+  following(() => {
+    wait(50ms * each(0..24))
+    saving = begin_save(file)
+    wait(990ms)
+    saving.resize(0)
+    saving.add(text)
+    saving.close()
+    wait(3s)
+    expect were_sent([text]) and Log.lines == [no_watch]
+  })
+}
+
+test "with no watch, a save that keeps the size and the time appears, and only as a whole" {
+  refuse_watches()
+  following(() => {
+    modified = (io.stat(file) else panic("it exists")).modified
+    overwrite("NEW\n")
+    file_details.set_times(file, modified, modified)
+    if each(false, true) { Fs.read.answer_next(:ok("NE".bytes)) }
+    wait(3s)
+    expect were_sent(["NEW"])
+  })
+}
+
+test "with no watch, nothing is said of a file that's open but unchanged, or briefly moved aside" {
+  refuse_watches()
+  following(() => {
+    holder = io.open_to_write(file)
+    wait(10s)
+    holder.close()
+    wait(10ms * each(0..100))
+    io.rename(file, "shop/message~")
+    wait(100ms)
+    overwrite("NEW")
+    wait(3s)
+    expect were_sent(["NEW"]) and Log.lines == [no_watch]
+  })
+}
+
+test "with no watch, a missing file is reported once, and the lack of a watch isn't repeated" {
+  refuse_watches()
+  following(() => {
+    io.remove_tree(each(file, "shop"))
+    wait(3s)
+    missing: Text = `refresher: "shop/message": no such file or folder, so the sign keeps its text`
+    expect Log.lines == [no_watch, missing]
+
+    wait(1m)
+    io.make_folders("shop")
+    overwrite("NEW")
+    wait(3s)
+    expect were_sent(["NEW"]) and Log.lines == [no_watch, missing, following_again]
+  })
+}
+
+test "a watch that's regained and lost again isn't reported twice" {
+  refuse_watches()
+  following(() => {
+    Fs.max_watches = none
+    wait(3s)
+    refuse_watches()
+    io.save("elsewhere", "NEW")
+    point_at("/here/elsewhere")
+    wait(3s)
+    expect were_sent(["NEW"]) and Log.lines == [no_watch]
   })
 }

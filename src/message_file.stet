@@ -11,8 +11,8 @@ const settle_time = 20ms
 // be sure of.
 const long_settle_time = 1s
 
-// How long to wait at the start before looking again at a file that's being saved.
-const retry_interval = 100ms
+// How long to wait, with no watch, before looking again at a file that's being saved.
+pub const retry_interval = 100ms
 
 // What the file held at one moment, which may be half of a save. The text is private, so the only
 // way to get it is to confirm the draft.
@@ -20,7 +20,7 @@ pub type Draft {
   path: Path,
   pub readonly stat: io.Stat?,
   // Whether a save was under way as the read began, or none if Linux wouldn't say.
-  had_writer: Bool?,
+  pub readonly had_writer: Bool?,
   text: Text,
 }
 
@@ -85,6 +85,13 @@ pub fn Draft.confirm(take self) -> Save? {
   Save { text: @text, stat: @stat }
 }
 
+// Waits and then confirms, where there's no watch to say that the file was left alone.
+pub fn Draft.confirm_unwatched(take self) -> Save? {
+  // If Linux won't say who's writing, a long pause is the only sign that a save is over.
+  patience = if @had_writer is none { long_settle_time } else { @patience() }
+  if Timer.sleep(patience) is :woke { @confirm() } else { none }
+}
+
 // Returns the file's text, after waiting for any save that's under way, or none if the task is
 // canceled first. This needs no watch, so the sign can start where one can't be set up.
 pub fn read_when_saved(path: Path) -> Save? {
@@ -105,7 +112,7 @@ pub fn read_when_saved(path: Path) -> Save? {
 
   var has_logged = false
   while not tasks.is_canceled() {
-    save = read_if_saved(path) catch e {
+    save = Draft.read(path).confirm_unwatched() catch e {
       if e.reason is not :changed | :canceled { fail e }
       none
     }
@@ -118,14 +125,6 @@ pub fn read_when_saved(path: Path) -> Save? {
   }
 
   none
-}
-
-fn read_if_saved(path: Path) -> Save? {
-  draft = Draft.read(path)
-
-  // If Linux won't say who's writing, a long pause is the only sign that a save is over.
-  patience = if draft.had_writer is none { long_settle_time } else { draft.patience() }
-  if Timer.sleep(patience) is :woke { draft.confirm() } else { none }
 }
 
 // Whether a program has the file open for writing, or none if Linux won't say.

@@ -11,9 +11,16 @@ pub type Status {
   waiting_since: MonotonicTime?,
   // What was last logged, if no save has counted since.
   problem: Problem?,
+  has_reported_no_watch: Bool,
 }
 
-pub fn Status.new() -> Status { Status { waiting_since: none, problem: none } }
+pub fn Status.new() -> Status {
+  Status { waiting_since: none, problem: none, has_reported_no_watch: false }
+}
+
+pub fn Status.is_waiting(self) -> Bool { @waiting_since is not none }
+
+pub fn Status.has_failure(self) -> Bool { @problem is some(:failed(_)) }
 
 pub fn Status.note_change(edit self, now: MonotonicTime) {
   // Later changes don't put off the report, or a file that never rests would never get one.
@@ -52,4 +59,11 @@ pub fn Status.note_save(edit self) {
 
   @waiting_since = none
   if @problem.take() is not none { Log.line("refresher: following the message file again") }
+}
+
+// Edits still appear, so this is no Problem, and once in a run is enough.
+pub fn Status.report_no_watch(edit self) {
+  if @has_reported_no_watch { return }
+  Log.line("refresher: the message file can't be watched, so it's being checked every second")
+  @has_reported_no_watch = true
 }
