@@ -8,6 +8,7 @@ import time
 
 POINT = 1 << 14
 TCGETS2 = 0x802C542A
+TIOCGEXCL = 0x80045440
 
 
 class Sign:
@@ -37,6 +38,10 @@ class Sign:
     def baud(self):
         """The program sets the speed as a number, which tcgetattr can't report."""
         return struct.unpack_from("I", fcntl.ioctl(self.slave, TCGETS2, bytes(44)), 40)[0]
+
+    def is_reserved(self):
+        """Whether exclusive mode is set. It outlasts the program, since the device is open here."""
+        return fcntl.ioctl(self.slave, TIOCGEXCL, bytes(4)) != bytes(4)
 
     def obey(self, code, data):
         assert all(byte < 0x80 for byte in data), "a command is cut short"

@@ -45,6 +45,7 @@ with Sign("message", 128, "--segments", "14", "--baud", "921600") as sign:
     assert sign.changes() == [[0x2836] * 128]
 
 # A second copy is refused, even as root, before it has sent anything or changed the line's speed.
+# The device stays reserved until the first copy stops.
 write("other", "2222")
 with Sign("message", 4, "--baud", "57600") as sign:
     sign.wait_until(lambda: sign.frames)
@@ -57,8 +58,9 @@ with Sign("message", 4, "--baud", "57600") as sign:
             second.kill()
         assert second.returncode == 1
         assert second.stderr.read() == f'refresher: "{device}": ' + "it's busy\n"
-    assert sign.baud() == 57600
+    assert sign.baud() == 57600 and sign.is_reserved()
     assert sign.stop(signal.SIGTERM) == ""
+    assert not sign.is_reserved()
     assert sign.changes() == [[BARS] * 4]
 
 with Sign("message", 4) as sign:
