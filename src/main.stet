@@ -129,6 +129,16 @@ fn drive_sign(options: Options, take message: List<Glyph>) {
   claim before SerialBoard.latch(queue, _) { queue.queued == 1 }
   claim before SerialBoard.enable(queue, _) { queue.queued == 4 }
 
+  // However this ends, exclusive mode is given back, and nothing is written after that.
+  claim after Exec.control_line(_, change) returned :done {
+    change is not :exclusive(true) or Exec.control_line(what: :exclusive(false)) called
+  }
+
+  claim before SerialLine.write(_, _) { Exec.control_line(what: :exclusive(false)) never called }
+
+  // A copy that's refused leaves the line alone.
+  claim before Exec.control_line(_, _) { serial_line.lock returned _ }
+
   frames_per_step = (options.rate + options.speed / 2) / options.speed
   var display = Marquee(message, options.digits, frames_per_step)
   _lock = serial_line.lock(options.device.path())

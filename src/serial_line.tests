@@ -61,3 +61,28 @@ test "a write says whether the board took it" {
   expect line.write([1, 2]) is :disconnected
   expect line.write([1, 2]) is :stalled
 }
+
+type Ending = line_dropped | modes_refused | speed_refused | status_refused | wrong_speed
+
+test "exclusive mode is given back, however the line's use ends" {
+  plug_in()
+  ending = each(Ending.all)
+  match ending {
+    :line_dropped => {}
+    :modes_refused => Exec.set_modes.answer_next(:failed(:other))
+    :speed_refused => for answer in [Exec.control_line.done, :failed(:invalid)] {
+      Exec.control_line.answer_next(answer)
+    }
+    :status_refused => Exec.line_status.answer_next(:failed(:other))
+    :wrong_speed => Exec.line_status.answer_next(:ok(exec.LineStatus { speed: 9600 }))
+  }
+
+  expect (refusal() == "it opened") == (ending is :line_dropped)
+  expect Exec.line_controls.last() == :exclusive(false)
+}
+
+test "exclusive mode is left alone if it couldn't be set" {
+  plug_in()
+  Exec.control_line.answer_next(:failed(:denied))
+  expect refusal() != "it opened" and Exec.control_line.calls.size == 1
+}

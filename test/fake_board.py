@@ -93,7 +93,7 @@ class Sign:
         self.process.send_signal(signal)
         self.wait_until(lambda: self.process.poll() is not None)
         self.wait_until(lambda: not self.anodes and not self.partial and not self.unread)
-        assert self.process.returncode == -signal
+        assert self.process.returncode == -signal and not self.is_reserved()
         return self.process.stderr.read()
 
 

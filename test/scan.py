@@ -60,7 +60,6 @@ with Sign("message", 4, "--baud", "57600") as sign:
         assert second.stderr.read() == f'refresher: "{device}": ' + "it's busy\n"
     assert sign.baud() == 57600 and sign.is_reserved()
     assert sign.stop(signal.SIGTERM) == ""
-    assert not sign.is_reserved()
     assert sign.changes() == [[BARS] * 4]
 
 with Sign("message", 4) as sign:
@@ -73,3 +72,4 @@ with Sign("message", 4) as sign:
 with Sign("message", 128, "--baud", "921600") as sign:
     assert sign.process.wait(30) == 1
     assert sign.process.stderr.read() == "refresher: the board has stopped taking commands\n"
+    assert not sign.is_reserved()
