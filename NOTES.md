@@ -19,6 +19,7 @@
 6. The sign looks steady: preparing a digit never allocates or frees memory, and loading a message doesn't hold up the scan.
 7. Interrupting the program never leaves one digit burning.
 8. An old text never stays up without a reason: an edit that the program has noticed is either shown, or reported within seven seconds.
+9. The device isn't left reserved: whenever a stop signal or an error ends the program, it gives back the exclusive mode that it set.
 
 ## Other rules
 - A short text is at the left. Spaces in the file are kept, so they can move it to the right.
@@ -39,5 +40,5 @@
 - If a watch can't be set up, or fails, for any reason, the program says so once and reads the file every second. While a change is waiting, it looks ten times a second. A save has to pass the same checks as the first text, and appears within three seconds.
 - The program keeps trying for a watch, and says nothing when it gets one, or loses it again.
 - A board that takes nothing for two seconds counts as lost. The program doesn't reconnect, so have a supervisor restart it.
-- The program needs permission to read and write the device. While it has it, a second copy is refused, and nobody but root can open it.
+- The program needs permission to read and write the device. While it has it, a second copy is refused, and nobody but root can open it. A copy that's refused leaves the first one's exclusive mode alone.
 - SIGINT, SIGTERM, SIGHUP, SIGQUIT and SIGXCPU let the frame finish, turn the sign off, and then end the program by that signal. Other signals, such as Ctrl-Z and SIGUSR1, are ignored. SIGKILL, SIGSTOP, SIGTTIN, SIGTTOU and the signals of a crash, such as SIGABRT, can't be, so they leave it to the board to turn the sign off.

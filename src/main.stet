@@ -30,7 +30,7 @@ claim never uses sign.run except [drive_sign]
 claim never uses Line except [SerialBoard.send]
 claim never uses network except [SerialLine.write]
 claim never uses serial_line.open except [drive_sign]
-claim never uses Exec except [serial_line.open]
+claim never uses Exec except [serial_line.open, SerialLine.close]
 claim never uses files except [files.read, Exec.open_stream, io.open_to_write, io.File.lock]
 claim never uses io.open_to_write except [serial_line.lock]
 
@@ -141,10 +141,20 @@ fn drive_sign(options: Options, take message: List<Glyph>) {
 
   frames_per_step = (options.rate + options.speed / 2) / options.speed
   var display = Marquee(message, options.digits, frames_per_step)
+
+  // The lock outlasts the line, or this copy could clear the exclusive mode of the next one.
   _lock = serial_line.lock(options.device.path())
-  with Line = serial_line.open(options.device.path(), options.baud), Board = SerialBoard() {
-    sign.run(edit display, 1s / (options.rate * options.digits))
+  line = serial_line.open(options.device.path(), options.baud)
+  {
+    with Line = line, Board = SerialBoard() {
+      sign.run(edit display, 1s / (options.rate * options.digits))
+    }
+  } catch e {
+    line.close()
+    fail e
   }
+
+  line.close()
 }
 
 // These turn the sign off and end the program. The rest are ignored where they can be, because a

@@ -20,7 +20,16 @@ pub port Line {
   write(bytes: [u8]) within forever -> sent | disconnected | stalled
 }
 
-pub type SerialLine { conn: net.Conn }
+// A line that's in exclusive mode. Dropping it wouldn't end that if another program had the device
+// open too, so it has to be closed.
+pub unique type SerialLine { conn: net.Conn } must finish
+
+pub fn SerialLine.close(take self) {
+  SerialLine { conn } = take self
+
+  // This only fails if the device is gone.
+  _ = Exec.control_line(conn, :exclusive(false))
+}
 
 pub SerialLine is Line {
   fn write(self, bytes: [u8]) -> Line.write {
@@ -49,25 +58,35 @@ pub fn lock(device: Path) -> io.File {
 
 // Opens the device for raw output, with eight data bits, no parity and one stop bit.
 pub fn open(device: Path, baud: Baud) -> SerialLine {
-  line = match Exec.open_stream(device, :writes) {
+  conn = match Exec.open_stream(device, :writes) {
     :ok(opened) => opened
     :failed(:invalid) => fail not_serial(device)
     :failed(reason) => fail io.error(device, reason)
   }
 
-  modes = match Exec.modes(line) {
+  modes = match Exec.modes(conn) {
     :ok(found) => raw_modes(found)
     :failed(:invalid) => fail not_serial(device)
     :failed(reason) => fail io.error(device, reason)
   }
 
   // Another program's bytes would be mixed in among the commands.
-  if Exec.control_line(line, :exclusive(true)) is :failed(reason) { fail io.error(device, reason) }
-  if Exec.set_modes(line, modes) is :failed(reason) { fail io.error(device, reason) }
-  if Exec.control_line(line, :speed(baud)) is :failed(reason) { fail io.error(device, reason) }
+  if Exec.control_line(conn, :exclusive(true)) is :failed(reason) { fail io.error(device, reason) }
+  line = SerialLine { conn }
+  line.set_up(device, modes, baud) catch e {
+    line.close()
+    fail e
+  }
+
+  line
+}
+
+fn SerialLine.set_up(self, device: Path, modes: exec.TerminalModes, baud: Baud) {
+  if Exec.set_modes(@conn, modes) is :failed(reason) { fail io.error(device, reason) }
+  if Exec.control_line(@conn, :speed(baud)) is :failed(reason) { fail io.error(device, reason) }
 
   // A driver that can't do a speed picks another, and doesn't say so.
-  speed = match Exec.line_status(line) {
+  speed = match Exec.line_status(@conn) {
     :ok(status) => status.speed
     :failed(reason) => fail io.error(device, reason)
   }
@@ -75,8 +94,6 @@ pub fn open(device: Path, baud: Baud) -> SerialLine {
   if not is_close_enough(speed, baud) {
     fail error.other("{device.display()} runs at {speed} baud, and not at {baud}")
   }
-
-  SerialLine { conn: line }
 }
 
 fn not_serial(device: Path) -> error.Error {

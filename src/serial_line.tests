@@ -13,19 +13,22 @@ fn plug_in() {
 }
 
 fn refusal() -> Text {
-  _ = open("/dev/ttyS0", 115_200) catch e { return "{e}" }
+  line = open("/dev/ttyS0", 115_200) catch e { return "{e}" }
+  line.close()
   "it opened"
 }
 
 test "the line is set to raw 8N1 at the given speed, and kept from other programs" {
   plug_in()
-  _ = open("/dev/ttyS0", 57_600)
+  line = open("/dev/ttyS0", 57_600)
   modes = Exec.terminal else panic("it's a terminal")
   expect not modes.has(
     each(:opost, :echo, :echonl, :isig, :ixon, :ixoff, :crtscts, :parenb, :cstopb)
   )
   expect modes.has(:clocal) and (modes.control & 0x30) == 0x30
   expect Exec.line.speed == 57_600 and Exec.line_controls.has(:exclusive(true))
+  expect not Exec.line_controls.has(:exclusive(false))
+  line.close()
 }
 
 test "a device that's missing or isn't a serial line is refused" {
@@ -60,15 +63,16 @@ test "a write says whether the board took it" {
   expect line.write([1, 2]) is :sent
   expect line.write([1, 2]) is :disconnected
   expect line.write([1, 2]) is :stalled
+  line.close()
 }
 
-type Ending = line_dropped | modes_refused | speed_refused | status_refused | wrong_speed
+type Ending = line_closed | modes_refused | speed_refused | status_refused | wrong_speed
 
 test "exclusive mode is given back, however the line's use ends" {
   plug_in()
   ending = each(Ending.all)
   match ending {
-    :line_dropped => {}
+    :line_closed => {}
     :modes_refused => Exec.set_modes.answer_next(:failed(:other))
     :speed_refused => for answer in [Exec.control_line.done, :failed(:invalid)] {
       Exec.control_line.answer_next(answer)
@@ -77,7 +81,7 @@ test "exclusive mode is given back, however the line's use ends" {
     :wrong_speed => Exec.line_status.answer_next(:ok(exec.LineStatus { speed: 9600 }))
   }
 
-  expect (refusal() == "it opened") == (ending is :line_dropped)
+  expect (refusal() == "it opened") == (ending is :line_closed)
   expect Exec.line_controls.last() == :exclusive(false)
 }
 
