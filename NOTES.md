@@ -34,4 +34,4 @@ README.md has the limits of these rules.
 - The program keeps trying for a watch, and says nothing when it gets one, or loses it again.
 - A board that takes nothing for two seconds counts as lost. The program doesn't reconnect, so have a supervisor restart it.
 - The program needs permission to read and write the device. While it has it, a second copy is refused, and nobody but root can open it. A copy that's refused leaves the first one's exclusive mode alone.
-- SIGINT, SIGTERM, SIGHUP, SIGQUIT and SIGXCPU let the frame finish, turn the sign off, and then end the program by that signal. Other signals, such as Ctrl-Z and SIGUSR1, are ignored. SIGKILL, SIGSTOP, SIGTTIN, SIGTTOU and the signals of a crash, such as SIGABRT, can't be, so they leave it to the board to turn the sign off. Starting the program after `trap '' TTIN TTOU` rules out those two, as when it logs in the background under `stty tostop`.
+- SIGINT, SIGTERM, SIGHUP, SIGQUIT and SIGXCPU let the frame finish, turn the sign off, and then end the program by that signal. After SIGXCPU it may exit with 152 instead, which looks the same to a shell. Other signals, such as Ctrl-Z and SIGUSR1, are ignored. SIGKILL, SIGSTOP, SIGTTIN, SIGTTOU and the signals of a crash, such as SIGABRT, can't be, so they leave it to the board to turn the sign off. Starting the program after `trap '' TTIN TTOU` rules out those two, as when it logs in the background under `stty tostop`.

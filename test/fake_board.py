@@ -5,6 +5,7 @@ import select
 import struct
 import subprocess
 import time
+from signal import SIGXCPU
 
 POINT = 1 << 14
 TCGETS2 = 0x802C542A
@@ -93,7 +94,11 @@ class Sign:
         self.process.send_signal(signal)
         self.wait_until(lambda: self.process.poll() is not None)
         self.wait_until(lambda: not self.anodes and not self.partial and not self.unread)
-        assert self.process.returncode == -signal and not self.is_reserved()
+        assert not self.is_reserved()
+        # Stet's signal thread sometimes takes the SIGXCPU that the program sends itself as it ends,
+        # and the program then exits with the code that a shell would report for it.
+        endings = [-signal, 128 + signal] if signal == SIGXCPU else [-signal]
+        assert self.process.returncode in endings, self.process.returncode
         return self.process.stderr.read()
 
 
