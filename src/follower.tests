@@ -696,7 +696,7 @@ test "with no watch, saves keep appearing, even if they come in step with the ch
   })
 }
 
-test "with no watch, a save appears within 3 s, even if it's empty or Linux won't say who's writing" {
+test "with no watch, a save appears in 3 s, even if it's empty or Linux won't say who's writing" {
   refuse_watches()
   if each(false, true) { hide_writers() }
   text = each("1234", "")
