@@ -184,6 +184,11 @@ fn main() -> u8 {
     u8(0)
   })
 
-  if received is some(signal) { Signals.exit_with_signal(signal) }
+  signal = received else return exit_code
+
+  // The runtime sometimes catches a SIGXCPU that the program sends itself, and then exits with this
+  // code. So it's always used, and that stop has only one ending.
+  if signal is :xcpu { return signal.exit_code() }
+  Signals.exit_with_signal(signal)
   exit_code
 }

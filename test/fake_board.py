@@ -95,10 +95,8 @@ class Sign:
         self.wait_until(lambda: self.process.poll() is not None)
         self.wait_until(lambda: not self.anodes and not self.partial and not self.unread)
         assert not self.is_reserved()
-        # Stet's signal thread sometimes takes the SIGXCPU that the program sends itself as it ends,
-        # and the program then exits with the code that a shell would report for it.
-        endings = [-signal, 128 + signal] if signal == SIGXCPU else [-signal]
-        assert self.process.returncode in endings, self.process.returncode
+        ending = 152 if signal == SIGXCPU else -signal
+        assert self.process.returncode == ending, self.process.returncode
         return self.process.stderr.read()
 
 
