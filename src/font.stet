@@ -51,11 +51,33 @@ pub fn Font.shape(self, char: Char) -> Segments {
   @lookup(char) else @placeholder()
 }
 
-fn Font.lookup(self, char: Char) -> Segments? {
+// Returns none if the character has no built-in glyph.
+pub fn Font.lookup(self, char: Char) -> Segments? {
   match self {
     :seven => seven_segments(char)
     :fourteen => fourteen_segments(char)
   }
+}
+
+// The segments that a name in a glyph file's drawing stands for.
+pub table segments_named(typeface: Font, name: Str) -> Segments? {
+  _         | "a"  => a
+  _         | "b"  => b
+  _         | "c"  => c
+  _         | "d"  => d
+  _         | "e"  => e
+  _         | "f"  => f
+  :seven    | "g"  => g
+  :fourteen | "g"  => g1 | g2
+  :fourteen | "g1" => g1
+  :fourteen | "g2" => g2
+  :fourteen | "h"  => h
+  :fourteen | "j"  => j
+  :fourteen | "k"  => k
+  :fourteen | "l"  => l
+  :fourteen | "m"  => m
+  :fourteen | "n"  => n
+  _         | _    => none
 }
 
 // Seven segments can't draw K, M, V, W or X so that a passer-by could read them.
