@@ -4,7 +4,7 @@ import io
 import system
 import tasks
 import unix { Change, ChangeKind }
-import ./font { Font }
+import ./glyph_file { Alphabet }
 import ./glyphs
 import ./inbox { Inbox }
 import ./message_file { Draft, Save }
@@ -69,7 +69,7 @@ fn next_changes(edit changes: file_watch.TreeWatch, name: [u8]) -> List<Change>?
 
 type Follower {
   path: Path,
-  typeface: Font,
+  alphabet: Alphabet,
   // The last save that counted.
   shown: Save,
   status: Status,
@@ -77,18 +77,18 @@ type Follower {
 
 // Runs until the task is canceled. `shown` is the text that the sign starts with, and whatever goes
 // wrong with the file, the sign keeps the last text that it was given.
-pub fn run(path: Path, typeface: Font, shown: Save) {
+pub fn run(path: Path, alphabet: Alphabet, shown: Save) {
   // The sign is only given the whole of a text that has just been confirmed.
   claim before Inbox.put(message) {
     last Draft.confirm(_) returned some(save)
-      and message == glyphs.encode(typeface, save.text.char_list())
+      and message == glyphs.encode(alphabet, save.text.char_list())
   }
 
   // Drafts only come from the message file, and are only confirmed in these two ways.
   claim before Draft.read(from) { from == path }
   claim never uses Draft.confirm except [Follower.watch, Follower.check]
 
-  var follower = Follower { path, typeface, shown, status: Status() }
+  var follower = Follower { path, alphabet, shown, status: Status() }
   while not tasks.is_canceled() {
     follower.follow() catch e {
       if tasks.is_canceled() { return }
@@ -234,7 +234,7 @@ fn Follower.publish(edit self, take save: Save) {
   is_new = save.text != @shown.text
   @shown = save
   if is_new {
-    _ = Inbox.put(glyphs.encode(@typeface, @shown.text.char_list()))
+    _ = Inbox.put(glyphs.encode(@alphabet, @shown.text.char_list()))
   }
 }
 

@@ -27,7 +27,7 @@ fn following(story: fn() fails io.Error) {
       wait(5s)
       story()
     },
-    () => run(file, :fourteen, first),
+    () => run(file, Alphabet(:fourteen), first),
   )
 }
 
@@ -43,7 +43,7 @@ fn overwrite(text: Str) {
 // Whether these texts, and no others, have been sent to the sign.
 fn were_sent(texts: [Str]) -> Bool {
   Inbox.put.calls.map(call => call.args.message)
-    == texts.map(text => glyphs.encode(:fourteen, text.char_list()))
+    == texts.map(text => glyphs.encode(Alphabet(:fourteen), text.char_list()))
 }
 
 test "a save is sent at once, whether it's in place or by a rename" {
@@ -304,11 +304,14 @@ test "however saves and reads interleave, only whole texts are sent, in order, u
         for number, save in saves { make_save(number, save) }
         wait(1m)
       },
-      () => run(file, :fourteen, first),
+      () => run(file, Alphabet(:fourteen), first),
     ),
   )
 
-  whole = List.filled_by(saves.size, number => glyphs.encode(:fourteen, "{number}34".char_list()))
+  whole = List.filled_by(
+    saves.size,
+    number => glyphs.encode(Alphabet(:fourteen), "{number}34".char_list()),
+  )
   sent = Inbox.put.calls.map(call => call.args.message)
   expect sent == whole.filter(text => sent.has(text))
   expect sent.last() == whole.last()
@@ -457,7 +460,7 @@ test "a file that's open when the follower starts is only reported if it has cha
   is_changed = each(false, true)
   holder = io.open_to_write(file)
   if is_changed { holder.add("ER") }
-  tasks.cancel_when(() => wait(7s), () => run(file, :fourteen, first))
+  tasks.cancel_when(() => wait(7s), () => run(file, Alphabet(:fourteen), first))
   expect Log.lines == if is_changed { [being_written] } else { [] }
 }
 

@@ -1,51 +1,72 @@
 // Turns text into glyphs.
-import ./font { Font, Segments }
+import ./font { Segments }
+import ./glyph_file { Alphabet, Mark }
 
 // What one digit shows.
 pub data Glyph { segments: Segments, has_point: Bool = false }
 
 pub const blank = Glyph { segments: 0 }
 
+spec fn marks_of(alphabet: Alphabet, char: Char) -> [Mark] {
+  if alphabet.spellings.get(char) is some(spelling) { return spelling }
+  if char == '.' { [:point] } else { [:digit(alphabet.typeface.shape(char))] }
+}
+
+// The text, with each defined character replaced by its spelling.
+spec fn spelled(alphabet: Alphabet, text: [Char]) -> [Mark] {
+  text.flat_map(char => marks_of(alphabet, char))
+}
+
 // A point has to take a digit of its own only if it comes first, or after another point.
-spec fn is_folded(text: [Char], at: Int) -> Bool {
-  0 < at < text.size and text[at] == '.' and text[at - 1] != '.'
-}
-
-spec fn glyphs_of(typeface: Font, text: [Char]) -> [Glyph] {
-  last = text.last() else return []
-  if is_folded(text, text.size - 1) {
-    pointed = Glyph { segments: typeface.shape(text[text.size - 2]), has_point: true }
-    return glyphs_of(typeface, text[..text.size - 2]) + [pointed]
+spec fn folded(marks: [Mark]) -> [Glyph] {
+  last = marks.last() else return []
+  if last is :point and marks.size > 1 and marks[marks.size - 2] is :digit(segments) {
+    return folded(marks[..marks.size - 2]) + [Glyph { segments, has_point: true }]
   }
 
-  glyph = if last == '.' {
-    Glyph { segments: 0, has_point: true }
-  } else {
-    Glyph { segments: typeface.shape(last) }
+  glyph = match last {
+    :point => Glyph { segments: 0, has_point: true }
+    :digit(segments) => Glyph { segments }
   }
 
-  glyphs_of(typeface, text[..text.size - 1]) + [glyph]
+  folded(marks[..marks.size - 1]) + [glyph]
 }
 
-// Returns a glyph for each character, with each decimal point folded into the glyph before it.
-pub fn encode(typeface: Font, text: [Char]) -> List<Glyph> {
-  claim result == glyphs_of(typeface, text)
+// Spells out each character, and folds each decimal point into the glyph before it.
+pub fn encode(alphabet: Alphabet, text: [Char]) -> List<Glyph> {
+  claim result == folded(spelled(alphabet, text))
 
-  // A price never loses or gains a point, and no character goes dark.
-  claim result.count(glyph => glyph.has_point) == text.count(char => char == '.')
+  // A price never loses or gains a point, and nothing that's spelled goes dark.
+  claim result.count(glyph => glyph.has_point)
+    == spelled(alphabet, text).count(mark => mark is :point)
   claim result.count(glyph => glyph.segments != 0)
-    == text.count(char => char != '.' and char != ' ')
+    == spelled(alphabet, text).count(mark => mark is not :point and mark != :digit(0))
+
+  // Whatever the glyph file says, only a space can light nothing.
+  claim result.count(glyph => glyph.has_point) + result.count(glyph => glyph.segments != 0)
+    >= text.count(char => char != ' ')
 
   var glyphs = List<Glyph>()
   for char in text {
-    if char != '.' {
-      glyphs.push(Glyph { segments: typeface.shape(char) })
-    } else if glyphs.last() is some(previous) and not previous.has_point {
-      glyphs[glyphs.size - 1].has_point = true
+    if alphabet.spellings.get(char) is some(spelling) {
+      for mark in spelling { add_mark(edit glyphs, mark) }
     } else {
-      glyphs.push(Glyph { ..blank, has_point: true })
+      add_mark(
+        edit glyphs,
+        if char == '.' { :point } else { :digit(alphabet.typeface.shape(char)) },
+      )
     }
   }
 
   glyphs
+}
+
+fn add_mark(edit glyphs: List<Glyph>, mark: Mark) {
+  if mark is :digit(segments) {
+    glyphs.push(Glyph { segments })
+  } else if glyphs.last() is some(previous) and not previous.has_point {
+    glyphs[glyphs.size - 1].has_point = true
+  } else {
+    glyphs.push(Glyph { ..blank, has_point: true })
+  }
 }

@@ -9,6 +9,7 @@ import unix { SignalKind }
 import ./board { Board }
 import ./follower
 import ./font { Font }
+import ./glyph_file { Alphabet }
 import ./glyphs { Glyph }
 import ./inbox { Inbox }
 import ./marquee { Marquee }
@@ -75,14 +76,14 @@ fn show(options: Options) {
   claim before drive_sign(_, message) {
     any message_file.read_when_saved(_) returned some(save) {
       message == glyphs.encode(
-        if options.segments == 7 { :seven } else { :fourteen },
+        Alphabet(if options.segments == 7 { :seven } else { :fourteen }),
         save.text.char_list(),
       )
     }
   }
 
-  claim before follower.run(path, face, _) {
-    path == options.message.path() and (face is :seven) == (options.segments == 7)
+  claim before follower.run(path, used, _) {
+    path == options.message.path() and (used.typeface is :seven) == (options.segments == 7)
   }
 
   typeface: Font = if options.segments == 7 { :seven } else { :fourteen }
@@ -94,9 +95,9 @@ fn show(options: Options) {
       claim drive_sign.calls.size <= if core == 0 { 1 } else { 0 }
 
       if core == 0 {
-        drive_sign(options, glyphs.encode(typeface, first.text.char_list()))
+        drive_sign(options, glyphs.encode(Alphabet(typeface), first.text.char_list()))
       } else {
-        follower.run(options.message.path(), typeface, first)
+        follower.run(options.message.path(), Alphabet(typeface), first)
       }
     })
   }
