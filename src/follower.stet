@@ -7,7 +7,7 @@ import unix { Change, ChangeKind }
 import ./glyph_file { Alphabet }
 import ./glyphs
 import ./inbox { Inbox }
-import ./message_file { Draft, Save }
+import ./text_file { Draft, Save }
 import ./status { Status }
 
 // How often to look for changes that the system doesn't report, and to try again after a failure.
@@ -43,7 +43,7 @@ fn has_ended_without_close(state: FileState, has_writer: Bool?, quiet_for: Durat
 type Place { folder: Path, folder_id: (Int, Int)?, name: List<u8> }
 
 fn Place.new(path: Path) -> Place {
-  (folder, name) = message_file.locate(path)
+  (folder, name) = text_file.locate(path)
   folder_id = io.stat(folder).map(stat => (stat.device, stat.inode))
   Place { folder, folder_id, name: system.raw_name_bytes(name) }
 }
@@ -85,7 +85,7 @@ pub fn run(path: Path, alphabet: Alphabet, shown: Save) {
   }
 
   // Drafts only come from the message file, and are only confirmed in these two ways.
-  claim before Draft.read(from) { from == path }
+  claim before Draft.read(from, _) { from == path }
   claim never uses Draft.confirm except [Follower.watch, Follower.check]
 
   var follower = Follower { path, alphabet, shown, status: Status() }
@@ -150,9 +150,7 @@ fn Follower.watch(edit self) {
       }
     } else if state is :writing | :unsure {
       quiet_for = Clock.monotonic() - last_change
-      if has_ended_without_close(state, message_file.has_writer(@path), quiet_for) {
-        state = :saved
-      }
+      if has_ended_without_close(state, text_file.has_writer(@path), quiet_for) { state = :saved }
     } else if io.stat(@path) != last_read {
       // The watch missed a change, as it does when a link is pointed somewhere else.
       return
@@ -163,7 +161,7 @@ fn Follower.watch(edit self) {
         state = :handled
       } else {
         // A writer still counts for a moment after its close is reported, so it may be gone by now.
-        state = if message_file.has_writer(@path) == false { :saved } else { :unsure }
+        state = if text_file.has_writer(@path) == false { :saved } else { :unsure }
       }
     }
   }
@@ -189,7 +187,7 @@ fn Follower.poll(edit self, cause: io.Error) {
 
   // At a steady pace, every check could land in the middle of a script's next save.
   rest = if @status.is_waiting() { 0s } else { check_interval - (Clock.monotonic() - start) }
-  _ = tasks.sleep(max(rest, message_file.retry_interval))
+  _ = tasks.sleep(max(rest, text_file.retry_interval))
 }
 
 // The file is read even if it looks the same, since a save can keep the size and the time.
@@ -206,7 +204,7 @@ fn Follower.check(edit self) {
       }
   }
 
-  if @status.is_waiting() and message_file.has_writer(@path) == true { return }
+  if @status.is_waiting() and text_file.has_writer(@path) == true { return }
   save = @read().confirm_unwatched() else return
 
   // Such a save may also have begun and ended around the read, which only a watch would report.
@@ -220,7 +218,7 @@ fn Follower.report_long_wait(edit self) {
 }
 
 fn Follower.read(edit self) -> Draft {
-  draft = Draft.read(@path)
+  draft = Draft.read(@path, :message)
 
   // A write can leave the size and the time as they were.
   if not draft.holds(@shown.text) { @status.note_change(Clock.monotonic()) }

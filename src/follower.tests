@@ -129,7 +129,7 @@ test "a writer that still counts just after its close doesn't delay the text for
 fn hide_writers() {
   file_details.chown(file, 1001, none)
   Fs.user = 1000
-  expect message_file.has_writer(file) is none
+  expect text_file.has_writer(file) is none
 }
 
 test "if Linux won't say who's writing, a save that was seen to begin may pause for a minute" {
@@ -572,7 +572,7 @@ fn Shopkeeper.waited(self) -> Duration {
 }
 
 fn Shopkeeper.look_on(edit self, time: Duration) {
-  is_saved = io.exists(file) and message_file.has_writer(file) == false
+  is_saved = io.exists(file) and text_file.has_writer(file) == false
   last_action = Clock.monotonic()
   for _ in 0..time.ms().ceil_div(100) {
     wait(min(time, 100ms))

@@ -1,8 +1,10 @@
 // refresher FILE --device DEVICE --digits N [--segments 7|14] [--rate HZ] [--speed N] [--baud N]
+//   [--glyphs FILE]
 //
 // Shows the text of FILE on a sign of multiplexed LED digits.
 import cli
 import cores
+import error
 import io
 import sockets
 import unix { SignalKind }
@@ -13,11 +15,11 @@ import ./glyph_file { Alphabet }
 import ./glyphs { Glyph }
 import ./inbox { Inbox }
 import ./marquee { Marquee }
-import ./message_file
 import ./protocol { SerialBoard }
 import ./serial_line { Baud, Line, SerialLine }
 import ./sign
 import ./scan
+import ./text_file { Save }
 
 // No other code drives the board, so the scan's claims hold for the whole program.
 claim never uses Board.latch except [scan.show_frame]
@@ -48,6 +50,7 @@ data Options {
   rate: Rate = 100,            // frames a second
   speed: Speed = 4,            // how many digits a long text scrolls by in a second
   baud: Baud = 115_200,        // the serial line's speed
+  glyphs: cli.File?,           // a file that spells characters, in lines such as €=EUR
 }
 
 Options is cli.Cli {
@@ -55,6 +58,7 @@ Options is cli.Cli {
   device as "--device DEVICE"
   segments as "--segments 7|14"
   rate as "--rate HZ"
+  glyphs as "--glyphs FILE"
 }
 
 type Digits = Int where 1 <= it <= board.max_digits
@@ -71,23 +75,61 @@ fn max_rate(digits: Digits, baud: Baud) -> Int {
   baud / (digits * (protocol.bytes_per_digit + 1) * serial_line.bits_per_byte)
 }
 
-fn show(options: Options) {
-  // The first text, too, is one that has been completely saved.
-  claim before drive_sign(_, message) {
-    any message_file.read_when_saved(_) returned some(save) {
-      message == glyphs.encode(
-        Alphabet(if options.segments == 7 { :seven } else { :fourteen }),
-        save.text.char_list(),
-      )
+// The saves that the sign starts from, and what the glyph file defines.
+data Start { message: Save, glyph_save: Save?, alphabet: Alphabet }
+
+// Returns none if the program is stopped while it waits for a save.
+fn read_files(options: Options) -> Start? {
+  // The first text and the first definitions, too, are ones that have been completely saved.
+  claim if succeeds and result is some(start) {
+    last text_file.read_when_saved(options.message.path(), :message) returned some(save)
+      and start.message == save
+  }
+
+  claim if succeeds and result is some(start) {
+    if options.glyphs is some(file) {
+      any text_file.read_when_saved(path, role) returned some(save) {
+        path == file.path()
+          and role is :glyphs
+          and start.glyph_save == save
+          and identical(start.alphabet, Alphabet.parse(start.alphabet.typeface, save.text))
+      }
+    } else {
+      start.alphabet.spellings.is_empty()
     }
   }
 
-  claim before follower.run(path, used, _) {
-    path == options.message.path() and (used.typeface is :seven) == (options.segments == 7)
+  claim if succeeds and result is some(start) {
+    (start.alphabet.typeface is :seven) == (options.segments == 7)
   }
 
   typeface: Font = if options.segments == 7 { :seven } else { :fourteen }
-  first = message_file.read_when_saved(options.message.path()) else return
+  var alphabet = Alphabet(typeface), glyph_save: Save? = none
+  if options.glyphs is some(file) {
+    save = try text_file.read_when_saved(file.path(), :glyphs)
+    alphabet = Alphabet.parse(typeface, save.text) catch wrong {
+      fail error.other(wrong.report(file.path()))
+    }
+
+    glyph_save = save
+  }
+
+  message = try text_file.read_when_saved(options.message.path(), :message)
+  Start { message, glyph_save, alphabet }
+}
+
+fn show(options: Options) {
+  claim before drive_sign(_, message) {
+    any read_files(given) returned some(start) {
+      given == options and message == glyphs.encode(start.alphabet, start.message.text.char_list())
+    }
+  }
+
+  claim before follower.run(path, alphabet, _) {
+    path == options.message.path() and (alphabet.typeface is :seven) == (options.segments == 7)
+  }
+
+  start = read_files(options) else return
 
   // The scan has a core to itself, so that a slow disk or a long text can't make the sign flicker.
   with Inbox = inbox.Latest() {
@@ -95,9 +137,9 @@ fn show(options: Options) {
       claim drive_sign.calls.size <= if core == 0 { 1 } else { 0 }
 
       if core == 0 {
-        drive_sign(options, glyphs.encode(Alphabet(typeface), first.text.char_list()))
+        drive_sign(options, glyphs.encode(start.alphabet, start.message.text.char_list()))
       } else {
-        follower.run(options.message.path(), Alphabet(typeface), first)
+        follower.run(options.message.path(), start.alphabet, start.message)
       }
     })
   }

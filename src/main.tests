@@ -1,12 +1,20 @@
 // These tests cover what stops the program from starting. The scripts in test/ run it for real.
-import server/scenarios { CommandResult, run_command }
+import server/scenarios { CommandResult, run_command, write_file }
 
-fn refusal(arguments: Str) -> (Int, Text) {
+// Runs the program beside two files, which are named message and glyphs.
+fn run_with(message: Str, definitions: [u8], arguments: Str) -> CommandResult {
   var outcome = CommandResult {}
-  scenarios.run(main, autostart: false, files: [("message", "OPEN")], () => {
+  scenarios.run(main, autostart: false, () => {
+    write_file("message", message)
+    write_file("glyphs", definitions)
     outcome = run_command(arguments)
   })
 
+  outcome
+}
+
+fn refusal(arguments: Str, definitions: [u8] = "") -> (Int, Text) {
+  outcome = run_with("OPEN", definitions, arguments)
   (outcome.exit_code, outcome.stderr)
 }
 
@@ -33,5 +41,43 @@ test "a missing file or device is reported" with scenarios {
   expect refusal("notes --device /dev/ttyS0 --digits 16")
     == (1, "refresher: \"notes\": no such file or folder\n")
   expect refusal("message --device /dev/ttyS0 --digits 16")
+    == (1, "refresher: \"/dev/ttyS0\": no such file or folder\n")
+}
+
+// There's no such device, so any other report was made before the program tried to open it.
+const with_glyphs: Text = "message --device /dev/ttyS0 --digits 4 --glyphs glyphs"
+
+test "a missing glyph file is reported before the device is opened" with scenarios {
+  expect refusal("message --device /dev/ttyS0 --digits 4 --glyphs notes")
+    == (1, "refresher: \"notes\": no such file or folder\n")
+}
+
+test "a wrong line is reported before the device is opened, with its reason" with scenarios {
+  (line, reason) = each(
+    ("é=e", `U+00E9 "é" is already defined on an earlier line`),
+    ("x", "it has to be one character, then = and its spelling, as in €=EUR"),
+    ("ab=C", "it has to be one character, then = and its spelling, as in €=EUR"),
+    ("x=", "the spelling has to light a segment or a point"),
+    ("x= ", "the spelling has to light a segment or a point"),
+    (`.={d}`, "a space or a point can't be defined"),
+    (`x={}`, "a drawing needs at least one segment between its braces"),
+    (`x={ab`, "a drawing has no closing brace"),
+    (`x={h}`, `"h" isn't one of the segments a to g`),
+    (`x={gda}`, "a drawing can't be the three bars that stand for a character with no glyph"),
+    ("x=é", `U+00E9 "é" has no built-in glyph and can't be used in a spelling`),
+  )
+  expect refusal(with_glyphs, "é=E\n\n{line}\n") == (1, "refresher: \"glyphs\" line 3: {reason}\n")
+}
+
+test "a line that isn't UTF-8 is reported as that" with scenarios {
+  (exit_code, message) = refusal(with_glyphs, concat(["x=1\n", [0xe9], "=E\n"]))
+  expect exit_code == 1
+    and message.starts_with(`refresher: "glyphs" line 2: it isn't saved as UTF-8`)
+}
+
+test "whether a glyph file is good depends on the segments" with scenarios {
+  definitions = "1=\{cb}\n½=1/2\n:=\{g}\n"
+  expect refusal(with_glyphs, definitions).1.starts_with(`refresher: "glyphs" line 2: U+002F "/"`)
+  expect refusal("{with_glyphs} --segments 14", definitions)
     == (1, "refresher: \"/dev/ttyS0\": no such file or folder\n")
 }

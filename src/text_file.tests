@@ -12,11 +12,12 @@ fn disk() -> FakeDisk {
 with Fs, Disk, FileInfo, FileControl = disk(), Log = FakeLog.new()
 
 test "what an editor adds to a file isn't shown" {
-  expect text_of(each("OPEN", "OPEN\n", "OPEN\r\n", "\nOPEN\n\n", "\u{feff}OPEN")) == "OPEN"
+  expect text_of(:message, each("OPEN", "OPEN\n", "OPEN\r\n", "\nOPEN\n\n", "\u{feff}OPEN"))
+    == "OPEN"
 }
 
 test "lines are joined by a space, and other spacing is kept" {
-  expect text_of("  OPEN\r\n\n9\t5 \n") == "  OPEN 9\t5 "
+  expect text_of(:message, "  OPEN\r\n\n9\t5 \n") == "  OPEN 9\t5 "
 }
 
 type Piece =
@@ -57,15 +58,19 @@ test "nothing in the file vanishes but line breaks, and a run of those is one sp
     expected.add(written(piece).utf8_lossy())
   }
 
-  expect text_of(pieces.flat_map(piece => written(piece))) == expected
+  expect text_of(:message, pieces.flat_map(piece => written(piece))) == expected
 }
 
-expect text_of([0x41, 0xff, 0x42]) == "A\u{fffd}B"
-expect text_of("\n") == ""
+expect text_of(:message, [0x41, 0xff, 0x42]) == "A\u{fffd}B"
+expect text_of(:message, "\n") == ""
+
+test "a glyph file keeps its lines, even one that ends in the middle of a character" {
+  expect text_of(:glyphs, concat(["\na=", [0xe2, 0x82], "\nb=1\r\n"])) == "\na=\u{fffd}\nb=1\r\n"
+}
 
 test "a file that's been saved is read at once" {
   start = Clock.monotonic()
-  expect read_when_saved(file)?.text == "12"
+  expect read_when_saved(file, :message)?.text == "12"
   expect Clock.monotonic() - start < 25ms and Log.lines.is_empty()
 }
 
@@ -78,7 +83,7 @@ fn read_during_save(pause: Duration) -> Text? {
       saving.add("34")
       saving.close()
     },
-    () => read_when_saved(file)?.text,
+    () => read_when_saved(file, :message)?.text,
   )
 
   text
@@ -103,7 +108,7 @@ test "a save that ends just after the read, with the same size and time, isn't h
     },
     () => {
       _ = tasks.sleep(1ms)
-      read_when_saved(file)?.text
+      read_when_saved(file, :message)?.text
     },
   )
 
@@ -119,7 +124,7 @@ test "if Linux won't say who's writing, a save may pause for up to a second" {
 test "a file that a save has just emptied isn't taken for an empty message" {
   Fs.files["shop/message"] = []
   (text, _) = tasks.all(
-    () => read_when_saved(file)?.text,
+    () => read_when_saved(file, :message)?.text,
     () => {
       _ = tasks.sleep(990ms)
       io.save(file, "1234")
@@ -131,11 +136,11 @@ test "a file that a save has just emptied isn't taken for an empty message" {
 
 test "a file that keeps changing while it's read is tried again" {
   Fs.read.answer_next(:failed(:changed))
-  expect read_when_saved(file)?.text == "12" and Log.lines.size == 1
+  expect read_when_saved(file, :message)?.text == "12" and Log.lines.size == 1
 }
 
 test "the wait for a save ends when the program is interrupted" {
   saving = io.open_to_write(file)
-  expect tasks.limit_waits(each(10ms, 50ms, 1m), () => read_when_saved(file)) is none
+  expect tasks.limit_waits(each(10ms, 50ms, 1m), () => read_when_saved(file, :message)) is none
   saving.close()
 }

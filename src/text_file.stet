@@ -1,7 +1,13 @@
-// The file that holds the sign's text.
+// Reads the message file or the glyph file, and tells a whole save from part of one.
 import io
 import system
 import tasks
+
+// Which file it is, and the words that its reports use.
+pub table Role | title: LogLine | kept: LogLine {
+  message      | "message file" | "text"
+  glyphs       | "glyph file"   | "glyphs"
+}
 
 // What has been read only counts if the file then stays untouched for this long. Otherwise another
 // save may have begun, and emptied the file, just before the read.
@@ -27,7 +33,7 @@ pub type Draft {
 // A text that has been completely saved, and how the file looked when it held it.
 pub data Save { text: Text, stat: io.Stat? }
 
-pub fn Draft.read(path: Path) -> Draft {
+pub fn Draft.read(path: Path, role: Role) -> Draft {
   // The stat is from before the read, so a change during the read is noticed.
   claim before io.stat(of) { of == path and io.read never called }
   claim before io.read(from, _) { from == path }
@@ -43,7 +49,7 @@ pub fn Draft.read(path: Path) -> Draft {
       and last io.stat(_) returned found
       and result.stat == found
       and last io.read(_, _) returned contents
-      and result.text == text_of(contents)
+      and result.text == text_of(role, contents)
   }
 
   stat = io.stat(path)
@@ -51,7 +57,7 @@ pub fn Draft.read(path: Path) -> Draft {
   // Reading a named pipe or a device might never end.
   if stat is some(found) and found.kind is not :file | :folder { fail io.error(path, :not_file) }
   had_writer = has_writer(path)
-  Draft { path, stat, had_writer, text: text_of(io.read(path)) }
+  Draft { path, stat, had_writer, text: text_of(role, io.read(path)) }
 }
 
 pub fn Draft.holds(self, text: Str) -> Bool { @text == text }
@@ -94,12 +100,12 @@ pub fn Draft.confirm_unwatched(take self) -> Save? {
 
 // Returns the file's text, after waiting for any save that's under way, or none if the task is
 // canceled first. This needs no watch, so the sign can start where one can't be set up.
-pub fn read_when_saved(path: Path) -> Save? {
+pub fn read_when_saved(path: Path, role: Role) -> Save? {
   claim if succeeds and result is some(save) {
     last Draft.confirm(_) returned some(confirmed) and confirmed == save
   }
 
-  claim before Draft.read(from) { from == path }
+  claim before Draft.read(from, read_as) { from == path and read_as == role }
 
   // A draft is only confirmed once it has been left for 20 ms or more.
   claim before Draft.confirm(draft) {
@@ -112,14 +118,14 @@ pub fn read_when_saved(path: Path) -> Save? {
 
   var has_logged = false
   while not tasks.is_canceled() {
-    save = Draft.read(path).confirm_unwatched() catch e {
+    save = Draft.read(path, role).confirm_unwatched() catch e {
       if e.reason is not :changed | :canceled { fail e }
       none
     }
 
     if save is not none { return save }
     if tasks.sleep(retry_interval) is :woke and not has_logged {
-      Log.line("refresher: waiting for a save of the message file to finish")
+      Log.line("refresher: waiting for a save of the {role.title} to finish")
       has_logged = true
     }
   }
@@ -150,8 +156,10 @@ pub fn locate(path: Path) -> (Path, Text) {
   (system.any_path("{folder}/"), name)
 }
 
-// Joins the file's lines. Bytes that aren't UTF-8 become U+FFFD, which shows as the placeholder.
-fn text_of(contents: [u8]) -> Text {
+// Joins a message's lines. Bytes that aren't UTF-8 become U+FFFD, which shows as the placeholder in
+// a message, and makes a glyph file's line wrong.
+fn text_of(role: Role, contents: [u8]) -> Text {
   text = contents.utf8_lossy()
+  if role is :glyphs { return text }
   text.trim_prefix("\u{feff}").lines().filter(line => not line.is_empty()).join(" ")
 }
