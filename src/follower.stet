@@ -1,12 +1,10 @@
-// Follows the message file, and puts each text that has been completely saved in the inbox.
+// Follows the message file, and gives the composer each text that has been completely saved.
 import file_watch
 import io
 import system
 import tasks
 import unix { Change, ChangeKind }
-import ./glyph_file { Alphabet }
-import ./glyphs
-import ./inbox { Inbox }
+import ./composer
 import ./text_file { Draft, Save }
 import ./status { Status }
 
@@ -69,7 +67,6 @@ fn next_changes(edit changes: file_watch.TreeWatch, name: [u8]) -> List<Change>?
 
 type Follower {
   path: Path,
-  alphabet: Alphabet,
   // The last save that counted.
   shown: Save,
   status: Status,
@@ -77,18 +74,17 @@ type Follower {
 
 // Runs until the task is canceled. `shown` is the text that the sign starts with, and whatever goes
 // wrong with the file, the sign keeps the last text that it was given.
-pub fn run(path: Path, alphabet: Alphabet, shown: Save) {
+pub fn run(path: Path, shown: Save) {
   // The sign is only given the whole of a text that has just been confirmed.
-  claim before Inbox.put(message) {
-    last Draft.confirm(_) returned some(save)
-      and message == glyphs.encode(alphabet, save.text.char_list())
+  claim before composer.submit(update) {
+    last Draft.confirm(_) returned some(save) and update is :text(text) and text == save.text
   }
 
   // Drafts only come from the message file, and are only confirmed in these two ways.
   claim before Draft.read(from, _) { from == path }
   claim never uses Draft.confirm except [Follower.watch, Follower.check]
 
-  var follower = Follower { path, alphabet, shown, status: Status() }
+  var follower = Follower { path, shown, status: Status() }
   while not tasks.is_canceled() {
     follower.follow() catch e {
       if tasks.is_canceled() { return }
@@ -231,9 +227,7 @@ fn Follower.publish(edit self, take save: Save) {
   // Saving the same text again mustn't make a scrolling message jump back to its start.
   is_new = save.text != @shown.text
   @shown = save
-  if is_new {
-    _ = Inbox.put(glyphs.encode(@alphabet, @shown.text.char_list()))
-  }
+  if is_new { composer.submit(:text(@shown.text)) }
 }
 
 fn Follower.report(edit self, failure: io.Error) {

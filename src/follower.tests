@@ -2,6 +2,10 @@ import clock { FakeRandom }
 import file_details
 import system { Disks, FakeDisk, FakeLog }
 import unix { FakeWatch }
+import ./composer { Composer }
+import ./glyph_file { Alphabet }
+import ./glyphs
+import ./inbox { Inbox }
 
 const file: Path = "shop/message"
 
@@ -15,7 +19,8 @@ with Fs, Disk, Disks, FileInfo, FileControl = disk(),
   Watch = FakeWatch.new(),
   Random = FakeRandom.new(),
   Log = FakeLog.new(),
-  Inbox = inbox.Latest()
+  Inbox = inbox.Latest(),
+  Composer = composer.Sources { text: "OLD", alphabet: Alphabet(:fourteen) }
 
 // The sign starts with this text, from the file as it is now.
 fn first_save() -> Save { Save { text: "OLD", stat: io.stat(file) } }
@@ -27,7 +32,7 @@ fn following(story: fn() fails io.Error) {
       wait(5s)
       story()
     },
-    () => run(file, Alphabet(:fourteen), first),
+    () => run(file, first),
   )
 }
 
@@ -304,7 +309,7 @@ test "however saves and reads interleave, only whole texts are sent, in order, u
         for number, save in saves { make_save(number, save) }
         wait(1m)
       },
-      () => run(file, Alphabet(:fourteen), first),
+      () => run(file, first),
     ),
   )
 
@@ -460,7 +465,7 @@ test "a file that's open when the follower starts is only reported if it has cha
   is_changed = each(false, true)
   holder = io.open_to_write(file)
   if is_changed { holder.add("ER") }
-  tasks.cancel_when(() => wait(7s), () => run(file, Alphabet(:fourteen), first))
+  tasks.cancel_when(() => wait(7s), () => run(file, first))
   expect Log.lines == if is_changed { [being_written] } else { [] }
 }
 

@@ -1,23 +1,30 @@
-// Hands a new message from the core that reads the file to the core that scans.
+// Hands a new message from the cores that read the files to the core that scans.
 import ./glyphs { Glyph }
 
 // Both operations only move a pointer, so the scan never waits long for the lock.
 pub locked port Inbox = Latest { put, collect }
 
-pub type Latest { message: List<Glyph>? }
+pub type Latest { message: List<Glyph>?, revision: Int = 0 }
 
 pub fn Latest.new() -> Latest { Latest { message: none } }
 
-// Returns the message that this one replaces, if the scan never collected it, so that it's freed
-// outside the lock.
-fn Latest.put(edit self, take message: List<Glyph>) -> List<Glyph>? {
-  claim @message == some(old message) and result == old @message
+// Returns any message that will never be shown, so that it's freed outside the lock. That's the one
+// that the scan hasn't collected, or else this one, if another core has overtaken it.
+fn Latest.put(edit self, take message: List<Glyph>, revision: Int) -> List<Glyph>? {
+  claim @revision == max(old @revision, revision)
+  claim if revision > old @revision {
+    @message == some(old message) and result == old @message
+  } else {
+    @message == old @message and result == some(old message)
+  }
 
+  if revision <= @revision { return message }
+  @revision = revision
   replace(edit @message, message)
 }
 
 fn Latest.collect(edit self) -> List<Glyph>? {
-  claim result == old @message and @message is none
+  claim result == old @message and @message is none and @revision == old @revision
 
   @message.take()
 }

@@ -9,6 +9,7 @@ import io
 import sockets
 import unix { SignalKind }
 import ./board { Board }
+import ./composer { Composer }
 import ./follower
 import ./font { Font }
 import ./glyph_file { Alphabet }
@@ -37,8 +38,11 @@ claim never uses Exec except [serial_line.open, SerialLine.close]
 claim never uses files except [files.read, Exec.open_stream, io.open_to_write, io.File.lock]
 claim never uses io.open_to_write except [serial_line.lock]
 
-// A text only reaches the sign from the follower, and nothing else takes one out of the inbox.
-claim never uses Inbox.put except [follower.run]
+// A text only reaches the sign from a follower, by way of the composer, and nothing else takes one
+// out of the inbox.
+claim never uses composer.submit except [follower.run]
+claim never uses Composer except [composer.submit]
+claim never uses Inbox.put except [composer.submit]
 claim never uses Inbox.collect except [sign.run]
 
 // Shows a file's text on a sign of multiplexed LED digits.
@@ -125,21 +129,20 @@ fn show(options: Options) {
     }
   }
 
-  claim before follower.run(path, alphabet, _) {
-    path == options.message.path() and (alphabet.typeface is :seven) == (options.segments == 7)
-  }
+  claim before follower.run(path, _) { path == options.message.path() }
 
   start = read_files(options) else return
 
   // The scan has a core to itself, so that a slow disk or a long text can't make the sign flicker.
-  with Inbox = inbox.Latest() {
+  with Inbox = inbox.Latest(),
+      Composer = composer.Sources { text: start.message.text, alphabet: start.alphabet } {
     cores.each(2, core => {
       claim drive_sign.calls.size <= if core == 0 { 1 } else { 0 }
 
       if core == 0 {
         drive_sign(options, glyphs.encode(start.alphabet, start.message.text.char_list()))
       } else {
-        follower.run(options.message.path(), start.alphabet, start.message)
+        follower.run(options.message.path(), start.message)
       }
     })
   }

@@ -60,9 +60,9 @@ test "a board that fails ends the run" {
 fn frames_with_edits(edits: [(Duration, Text)], time: Duration) -> Text {
   (shown, _) = tasks.all(
     () => frames("OLD", time),
-    () => for (delay, text) in edits {
+    () => for index, (delay, text) in edits {
       _ = tasks.sleep(delay)
-      _ = Inbox.put(letters(text))
+      _ = Inbox.put(letters(text), index + 1)
     },
   )
 

@@ -1,0 +1,59 @@
+// Puts the message and the glyph file together, and hands the result to the scan.
+import ./glyph_file { Alphabet }
+import ./glyphs { Glyph }
+import ./inbox { Inbox }
+
+// Each file's follower has a core of its own. The scan never takes this lock.
+pub locked port Composer = Sources { apply }
+
+// The last message that was saved, the last good glyph file, and how many changes they've had.
+pub data Sources { text: Text, alphabet: Alphabet, revision: Int = 0 }
+
+pub type Update = text(Text) | alphabet(Alphabet)
+
+pub fn submit(take update: Update) {
+  claim before Composer.apply(applied) { identical(applied, old update) }
+  claim before Inbox.put(message, revision) {
+    last Composer.apply(_) returned some(composed) and composed == (message, revision)
+  }
+
+  claim Composer.apply.calls.size == 1
+  claim after Composer.apply(_) returned some(_) { Inbox.put called }
+
+  (message, revision) = Composer.apply(update) else return
+  _ = Inbox.put(message, revision)
+}
+
+// Returns the glyphs to show and their revision, or none if the sign should carry on as it is.
+fn Sources.apply(edit self, take update: Update) -> (List<Glyph>, Int)? {
+  // The other file's part is left alone.
+  claim match old update {
+    :text(text) => @text == text and identical(@alphabet, old @alphabet)
+    :alphabet(alphabet) => @text == old @text and identical(@alphabet, alphabet)
+  }
+
+  claim @revision == old @revision + 1
+  claim if result is some((message, revision)) {
+    message == glyphs.encode(@alphabet, @text.char_list()) and revision == @revision
+  }
+
+  // New definitions only send a scrolling text back to its start if they change its glyphs.
+  claim (result is none)
+    == (old update is :alphabet(_)
+      and glyphs.encode(@alphabet, @text.char_list())
+        == glyphs.encode(old @alphabet, @text.char_list()))
+
+  @revision += 1
+  match take update {
+    :text(text) => {
+      @text = text
+      (glyphs.encode(@alphabet, @text.char_list()), @revision)
+    }
+    :alphabet(alphabet) => {
+      former = replace(edit @alphabet, alphabet)
+      chars = @text.char_list()
+      message = glyphs.encode(@alphabet, chars)
+      if message == glyphs.encode(former, chars) { none } else { (message, @revision) }
+    }
+  }
+}

@@ -1,0 +1,37 @@
+import cores
+
+fn defining(definitions: Str) -> Alphabet {
+  Alphabet.parse(:seven, definitions) catch _ { panic("the definitions are good") }
+}
+
+fn plain(text: Str) -> List<Glyph> { glyphs.encode(Alphabet(:seven), text.char_list()) }
+
+with Inbox = inbox.Latest(), Composer = Sources { text: "é5", alphabet: defining("é=E") }
+
+test "a new text is spelled by the latest definitions" {
+  submit(:alphabet(defining("é=E\n€=EUR")))
+  submit(:text("é€"))
+  expect Inbox.collect() == plain("EEUR")
+}
+
+test "new definitions are only sent on if they change the text's glyphs" {
+  submit(:alphabet(defining(each("é=E\n$=S", `é={adefg}`, "é=e\n5=S"))))
+  expect Inbox.collect() is none
+
+  submit(:alphabet(defining("é=c")))
+  expect Inbox.collect() == plain("c5")
+}
+
+test "when both files change at once, the sign ends up with both changes" {
+  simulate(
+    only: [],
+    () => cores.map(
+      [0, 1],
+      core => for round in 1..=2 {
+        if core == 0 { submit(:text("é{round}")) } else { submit(:alphabet(defining("é={round}"))) }
+      },
+    ),
+  )
+
+  expect Inbox.collect() == plain("22")
+}
