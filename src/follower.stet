@@ -1,11 +1,13 @@
-// Follows the message file, and gives the composer each text that has been completely saved.
+// Follows the message file or the glyph file, and gives the composer each complete save.
 import file_watch
 import io
 import system
 import tasks
 import unix { Change, ChangeKind }
 import ./composer
-import ./text_file { Draft, Save }
+import ./font { Font }
+import ./glyph_file { Alphabet, WrongLine }
+import ./text_file { Draft, Role, Save }
 import ./status { Status }
 
 // How often to look for changes that the system doesn't report, and to try again after a failure.
@@ -67,24 +69,33 @@ fn next_changes(edit changes: file_watch.TreeWatch, name: [u8]) -> List<Change>?
 
 type Follower {
   path: Path,
-  // The last save that counted.
-  shown: Save,
+  role: Role,
+  typeface: Font,
+  // The last save that counted, and why the sign doesn't use it, if it doesn't.
+  latest: Save,
+  rejection: WrongLine? = none,
   status: Status,
 }
 
-// Runs until the task is canceled. `shown` is the text that the sign starts with, and whatever goes
-// wrong with the file, the sign keeps the last text that it was given.
-pub fn run(path: Path, shown: Save) {
-  // The sign is only given the whole of a text that has just been confirmed.
+// Runs until the task is canceled. `first` is the save that the sign starts with, and whatever goes
+// wrong with the file, the sign keeps the last good one.
+pub fn run(path: Path, role: Role, typeface: Font, first: Save) {
+  // The composer is only given the whole of a save that has just been confirmed, and only a glyph
+  // file's if it's good.
   claim before composer.submit(update) {
-    last Draft.confirm(_) returned some(save) and update is :text(text) and text == save.text
+    last Draft.confirm(_) returned some(save) and match update {
+      :text(text) => role is :message and text == save.text
+      :alphabet(alphabet) => role is :glyphs
+        and last Alphabet.parse(typeface, save.text) returned parsed
+        and identical(parsed, alphabet)
+    }
   }
 
-  // Drafts only come from the message file, and are only confirmed in these two ways.
-  claim before Draft.read(from, _) { from == path }
+  // Drafts only come from this file, and are only confirmed in these two ways.
+  claim before Draft.read(from, read_as) { from == path and read_as == role }
   claim never uses Draft.confirm except [Follower.watch, Follower.check]
 
-  var follower = Follower { path, shown, status: Status() }
+  var follower = Follower { path, role, typeface, latest: first, status: Status(role) }
   while not tasks.is_canceled() {
     follower.follow() catch e {
       if tasks.is_canceled() { return }
@@ -135,7 +146,7 @@ fn Follower.watch(edit self) {
     }
 
     if news is some(batch) {
-      // A file that's no longer the message may never be quiet.
+      // A file that the path has left may never be quiet.
       if place.was_left_by(@path) { return }
 
       for change in batch {
@@ -204,30 +215,44 @@ fn Follower.check(edit self) {
   save = @read().confirm_unwatched() else return
 
   // Such a save may also have begun and ended around the read, which only a watch would report.
-  if save.text == @shown.text or @read().holds(save.text) { @publish(save) }
+  if save.text == @latest.text or @read().holds(save.text) { @publish(save) }
 }
 
 // The watch doesn't report every change, and not all that it reports is one, so this looks too.
 fn Follower.report_long_wait(edit self) {
-  if io.stat(@path) != @shown.stat { @status.note_change(Clock.monotonic()) }
+  if io.stat(@path) != @latest.stat { @status.note_change(Clock.monotonic()) }
   @status.report_long_wait(Clock.monotonic())
 }
 
 fn Follower.read(edit self) -> Draft {
-  draft = Draft.read(@path, :message)
+  draft = Draft.read(@path, @role)
 
   // A write can leave the size and the time as they were.
-  if not draft.holds(@shown.text) { @status.note_change(Clock.monotonic()) }
+  if not draft.holds(@latest.text) { @status.note_change(Clock.monotonic()) }
   draft
 }
 
 fn Follower.publish(edit self, take save: Save) {
-  @status.note_save()
-
   // Saving the same text again mustn't make a scrolling message jump back to its start.
-  is_new = save.text != @shown.text
-  @shown = save
-  if is_new { composer.submit(:text(@shown.text)) }
+  is_new = save.text != @latest.text
+  @latest = save
+  if is_new {
+    @rejection = none
+    composer.submit(@update()) catch wrong { @rejection = wrong }
+  }
+
+  if @rejection is some(wrong) {
+    @status.report_wrong_line(@path, wrong)
+  } else {
+    @status.note_save()
+  }
+}
+
+fn Follower.update(self) -> composer.Update {
+  match @role {
+    :message => :text(@latest.text)
+    :glyphs => :alphabet(Alphabet.parse(@typeface, @latest.text))
+  }
 }
 
 fn Follower.report(edit self, failure: io.Error) {

@@ -129,20 +129,29 @@ fn show(options: Options) {
     }
   }
 
-  claim before follower.run(path, _) { path == options.message.path() }
+  claim before follower.run(path, role, typeface, _) {
+    (typeface is :seven) == (options.segments == 7) and match role {
+      :message => path == options.message.path()
+      :glyphs => options.glyphs is some(file) and path == file.path()
+    }
+  }
 
   start = read_files(options) else return
+  typeface = start.alphabet.typeface
 
   // The scan has a core to itself, so that a slow disk or a long text can't make the sign flicker.
+  // So has each file, since a read holds up its core.
   with Inbox = inbox.Latest(),
       Composer = composer.Sources { text: start.message.text, alphabet: start.alphabet } {
-    cores.each(2, core => {
+    cores.each(if options.glyphs is none { 2 } else { 3 }, core => {
       claim drive_sign.calls.size <= if core == 0 { 1 } else { 0 }
 
       if core == 0 {
         drive_sign(options, glyphs.encode(start.alphabet, start.message.text.char_list()))
-      } else {
-        follower.run(options.message.path(), start.message)
+      } else if core == 1 {
+        follower.run(options.message.path(), :message, typeface, start.message)
+      } else if options.glyphs is some(file) and start.glyph_save is some(first) {
+        follower.run(file.path(), :glyphs, typeface, first)
       }
     })
   }

@@ -1,12 +1,15 @@
-// Tells whoever edits the message file why the sign doesn't show it, and says each thing once.
+// Tells whoever edits a file why the sign doesn't show it, and says each thing once.
 import io
+import ./glyph_file { WrongLine }
+import ./text_file { Role }
 
 // A change that has waited this long, with no save counting, is reported.
 const longest_silent_wait = 5s
 
-type Problem = being_written | failed(Text)
+type Problem = being_written | failed(Text) | rejected(WrongLine)
 
 pub type Status {
+  role: Role,
   // When the first change was noticed that has been neither saved nor explained by a failure.
   waiting_since: MonotonicTime?,
   // What was last logged, if no save has counted since.
@@ -14,8 +17,8 @@ pub type Status {
   has_reported_no_watch: Bool,
 }
 
-pub fn Status.new() -> Status {
-  Status { waiting_since: none, problem: none, has_reported_no_watch: false }
+pub fn Status.new(role: Role) -> Status {
+  Status { role, waiting_since: none, problem: none, has_reported_no_watch: false }
 }
 
 pub fn Status.is_waiting(self) -> Bool { @waiting_since is not none }
@@ -40,7 +43,9 @@ pub fn Status.report_long_wait(edit self, now: MonotonicTime) {
 
   start = @waiting_since else return
   if now - start < longest_silent_wait or @problem == :being_written { return }
-  Log.line("refresher: the message file is still being written, so the sign keeps its text")
+  Log.line(
+    "refresher: the {@role.title} is still being written, so the sign keeps its {@role.kept}"
+  )
   @problem = :being_written
 }
 
@@ -48,22 +53,33 @@ pub fn Status.report_failure(edit self, failure: io.Error) {
   @waiting_since = none
   problem: Problem = :failed("{failure}")
   if @problem == problem { return }
-  Log.line("refresher: {failure}, so the sign keeps its text")
+  Log.line("refresher: {failure}, so the sign keeps its {@role.kept}")
   @problem = problem
 }
 
-// A save has counted, so the next wait or failure is a new one.
+// A wrong save ends a wait, but the sign isn't following the file until there's a good one.
+pub fn Status.report_wrong_line(edit self, path: Path, wrong: WrongLine) {
+  claim @waiting_since is none and @problem == :rejected(wrong)
+  claim Log.line.calls.size == if old @problem == :rejected(wrong) { 0 } else { 1 }
+
+  @waiting_since = none
+  if @problem == :rejected(wrong) { return }
+  Log.line("refresher: {wrong.report(path)}, so the sign keeps its {@role.kept}")
+  @problem = :rejected(wrong)
+}
+
+// A good save has counted, so the next wait or failure is a new one.
 pub fn Status.note_save(edit self) {
   claim @waiting_since is none and @problem is none
   claim Log.line.calls.size == if old @problem is none { 0 } else { 1 }
 
   @waiting_since = none
-  if @problem.take() is not none { Log.line("refresher: following the message file again") }
+  if @problem.take() is not none { Log.line("refresher: following the {@role.title} again") }
 }
 
 // Edits still appear, so this is no Problem, and once in a run is enough.
 pub fn Status.report_no_watch(edit self) {
   if @has_reported_no_watch { return }
-  Log.line("refresher: the message file can't be watched, so it's being checked every second")
+  Log.line("refresher: the {@role.title} can't be watched, so it's being checked every second")
   @has_reported_no_watch = true
 }
