@@ -70,3 +70,20 @@ fn add_mark(edit glyphs: List<Glyph>, mark: Mark) {
     glyphs.push(Glyph { ..blank, has_point: true })
   }
 }
+
+// Returns the characters that would be shown as the placeholder, in order of first appearance.
+pub fn missing(alphabet: Alphabet, text: [Char]) -> Set<Char> {
+  claim every char: Char {
+    result.has(char)
+      == (text.has(char) and marks_of(alphabet, char).has(:digit(alphabet.typeface.placeholder())))
+  }
+
+  var found = Set<Char>()
+  for char in text {
+    if char != '.' and alphabet.typeface.lookup(char) is none and not alphabet.spellings.has(char) {
+      found.add(char)
+    }
+  }
+
+  found
+}

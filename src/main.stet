@@ -1,7 +1,7 @@
 // refresher FILE --device DEVICE --digits N [--segments 7|14] [--rate HZ] [--speed N] [--baud N]
-//   [--glyphs FILE]
+//   [--glyphs FILE] [--preview]
 //
-// Shows the text of FILE on a sign of multiplexed LED digits.
+// Shows the text of FILE on a sign of multiplexed LED digits, or previews it in a terminal.
 import cli
 import cores
 import error
@@ -16,6 +16,7 @@ import ./glyph_file { Alphabet }
 import ./glyphs { Glyph }
 import ./inbox { Inbox }
 import ./marquee { Marquee }
+import ./preview
 import ./protocol { SerialBoard }
 import ./serial_line { Baud, Line, SerialLine }
 import ./sign
@@ -29,6 +30,7 @@ claim never uses Board except [scan.show_frame, scan.darken]
 claim never uses scan.show_frame except [sign.run]
 claim never uses scan.darken except [sign.run]
 claim never uses sign.run except [drive_sign]
+claim never uses drive_sign except [show]
 
 // Nor can other code get bytes to the device: by the line, its connection or the device's path.
 claim never uses Line except [SerialBoard.send]
@@ -48,13 +50,14 @@ claim never uses Inbox.collect except [sign.run]
 // Shows a file's text on a sign of multiplexed LED digits.
 data Options {
   message: cli.File,
-  device: cli.File,            // the board's serial device
+  device: cli.File?,           // the board's serial device (required, except for a preview)
   digits: Digits,              // how many digits the sign has
   segments: SegmentCount = 7,  // how many segments a digit has
   rate: Rate = 100,            // frames a second
   speed: Speed = 4,            // how many digits a long text scrolls by in a second
   baud: Baud = 115_200,        // the serial line's speed
   glyphs: cli.File?,           // a file that spells characters, in lines such as €=EUR
+  preview: Bool,               // print what the sign would show, and exit
 }
 
 Options is cli.Cli {
@@ -122,8 +125,35 @@ fn read_files(options: Options) -> Start? {
   Start { message, glyph_save, alphabet }
 }
 
-fn show(options: Options) {
-  claim before drive_sign(_, message) {
+// Returns the exit code, which is 3 if any character has no glyph.
+fn show_preview(options: Options) -> u8 {
+  // These are the glyphs that `show` gives the sign.
+  claim before preview.print(typeface, message, digits) {
+    any read_files(given) returned some(start) {
+      given == options
+        and message == glyphs.encode(start.alphabet, start.message.text.char_list())
+        and typeface == start.alphabet.typeface
+        and digits == options.digits
+    }
+  }
+
+  claim never uses Exec
+  claim never uses network
+  claim never uses files except [files.read]
+
+  start = read_files(options) else panic("nothing cancels a preview")
+  text = start.message.text.char_list()
+  missing = glyphs.missing(start.alphabet, text)
+  for char in missing {
+    Log.line("refresher: no glyph for {glyph_file.char_name(char)}")
+  }
+
+  preview.print(start.alphabet.typeface, glyphs.encode(start.alphabet, text), options.digits)
+  if missing.is_empty() { 0 } else { 3 }
+}
+
+fn show(options: Options, device: Path) {
+  claim before drive_sign(_, _, message) {
     any read_files(given) returned some(start) {
       given == options and message == glyphs.encode(start.alphabet, start.message.text.char_list())
     }
@@ -147,7 +177,7 @@ fn show(options: Options) {
       claim drive_sign.calls.size <= if core == 0 { 1 } else { 0 }
 
       if core == 0 {
-        drive_sign(options, glyphs.encode(start.alphabet, start.message.text.char_list()))
+        drive_sign(options, device, glyphs.encode(start.alphabet, start.message.text.char_list()))
       } else if core == 1 {
         follower.run(options.message.path(), :message, typeface, start.message)
       } else if options.glyphs is some(file) and start.glyph_save is some(first) {
@@ -162,7 +192,7 @@ spec fn is_nearest_step(frames: Int, rate: Int, speed: Int) -> Bool {
   -speed < 2 * (frames * speed - rate) <= speed
 }
 
-fn drive_sign(options: Options, take message: List<Glyph>) {
+fn drive_sign(options: Options, device: Path, take message: List<Glyph>) {
   claim before sign.run(display, _) {
     display.message == old message
       and display.digits == options.digits
@@ -198,8 +228,8 @@ fn drive_sign(options: Options, take message: List<Glyph>) {
   var display = Marquee(message, options.digits, frames_per_step)
 
   // The lock outlasts the line, or this copy could clear the exclusive mode of the next one.
-  _lock = serial_line.lock(options.device.path())
-  line = serial_line.open(options.device.path(), options.baud)
+  _lock = serial_line.lock(device)
+  line = serial_line.open(device, options.baud)
   {
     with Line = line, Board = SerialBoard() {
       sign.run(edit display, 1s / (options.rate * options.digits))
@@ -220,6 +250,11 @@ const ignored_signals =
   SignalKind.all.filter(signal => signal.can_be_received and not stop_signals.has(signal))
 
 fn main() -> u8 {
+  // A preview never drives the sign.
+  claim before show(_, _) {
+    any cli.read<Options>(_, _, _, _, _) returned options { not options.preview }
+  }
+
   options = cli.read<Options>("refresher") catch e { return cli.report(e) }
   limit = max_rate(options.digits, options.baud)
   if options.rate > limit {
@@ -231,8 +266,15 @@ fn main() -> u8 {
     )
   }
 
+  if options.preview {
+    return show_preview(options) catch e { io.report(1, "refresher: {e}") }
+  }
+
+  device =
+    options.device?.path() else return cli.report(cli.invalid("refresher", "--device is needed"))
+
   (exit_code, received) = sockets.until_signal(stop_signals, 5s, () => {
-    sockets.receive_signals(ignored_signals, _ => show(options)) catch e {
+    sockets.receive_signals(ignored_signals, _ => show(options, device)) catch e {
       return io.report(1, "refresher: {e}")
     }
 

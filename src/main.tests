@@ -1,4 +1,5 @@
-// These tests cover what stops the program from starting. The scripts in test/ run it for real.
+// These tests cover the preview, and what stops the sign from starting. The scripts in test/ run
+// the sign for real.
 import server/scenarios { CommandResult, run_command, write_file }
 
 // Runs the program beside two files, which are named message and glyphs.
@@ -80,4 +81,68 @@ test "whether a glyph file is good depends on the segments" with scenarios {
   expect refusal(with_glyphs, definitions).1.starts_with(`refresher: "glyphs" line 2: U+002F "/"`)
   expect refusal("{with_glyphs} --segments 14", definitions)
     == (1, "refresher: \"/dev/ttyS0\": no such file or folder\n")
+}
+
+test "only a preview can do without a device" with scenarios {
+  expect refusal("message --digits 4") == (2, "refresher: --device is needed (see --help)\n")
+  expect refusal("message --digits 4 --preview {each("", "--device /dev/ttyS0")}") == (0, "")
+}
+
+test "a preview refuses what the sign would" with scenarios {
+  arguments = each(
+    "message --digits 17",
+    "notes --digits 4",
+    "message --digits 4 --glyphs notes",
+    "message --digits 4 --glyphs glyphs",
+  )
+  previewed = run_with("OPEN", "x", "{arguments} --preview")
+  expect previewed.exit_code != 0
+    and previewed == run_with("OPEN", "x", "{arguments} --device /dev/ttyS0")
+}
+
+const shop: Text = "é=E\n€=EUR\n,=.\nM=\{abef}\{abcf}\n!=\{b}.\n"
+
+test "a preview draws a spelled text as it does the same text typed out" with scenarios {
+  spelled = run_with("Café 3,50 €", shop, "message --digits 16 --glyphs glyphs --preview")
+  expect spelled == run_with("CafE 3.50 EUR", "", "message --digits 16 --preview")
+  expect spelled.exit_code == 0 and spelled.stderr == ""
+  expect spelled.stdout.lines() == [
+    " _   _   _   _       _   _   _       _",
+    "|   |_| |_  |_       _| |_  | |     |_  | |  _",
+    "|_  | | |   |_       _|. _| |_|     |_  |_| |",
+    "",
+    "12 of 16 digits: stands still",
+  ]
+}
+
+test "a preview names each character that has no glyph once, in order, and exits with 3"
+    with scenarios {
+  (text, summary) = each(
+    ("Café 3,50 €", "11 of 16 digits: stands still"),
+    ("é,é€,.€é", "7 of 16 digits: stands still"),
+  )
+  outcome = run_with(text, "", "message --digits 16 --preview")
+  expect outcome.exit_code == 3 and outcome.stdout.lines().last() == summary
+  expect outcome.stderr.lines() == [
+    `refresher: no glyph for U+00E9 "é"`,
+    `refresher: no glyph for U+002C ","`,
+    `refresher: no glyph for U+20AC "€"`,
+  ]
+}
+
+test "a preview gives only the number of a control character" with scenarios {
+  outcome = run_with("\t\t", shop, "message --digits 8 --glyphs glyphs --preview")
+  expect outcome.exit_code == 3 and outcome.stderr == "refresher: no glyph for U+0009\n"
+}
+
+test "a preview's rows are as wide as the sign, and a text that needs two scrolls" with scenarios {
+  expect run_with("M!.", shop, "message --digits 4 --glyphs glyphs --preview").stdout.lines()
+    == [" _   _", "| | | |   |", "|     |    .   .", "", "4 of 4 digits: stands still"]
+  expect run_with("M!.", shop, "message --digits 3 --glyphs glyphs --preview").stdout.lines()
+    == [" _   _", "| | | |   |", "|     |    .", "", "", "", "   .", "", "4 of 3 digits: scrolls"]
+}
+
+test "the preview of an empty message has no rows" with scenarios {
+  expect run_with("", "", "message --digits 8 --glyphs glyphs --preview")
+    == CommandResult { stdout: "0 of 8 digits: stands still\n" }
 }
