@@ -1,6 +1,8 @@
 """A controller board on a pseudo-terminal, written from README.md's table of commands."""
+import ctypes
 import fcntl
 import os
+import platform
 import select
 import struct
 import subprocess
@@ -85,6 +87,16 @@ class Sign:
     def wait_for_frame(self, frame):
         self.wait_until(lambda: self.frames[-1:] == [frame])
 
+    def next_line(self):
+        """Reads a byte at a time, since select wouldn't see a second line in Python's buffer."""
+        line = b""
+        while not line.endswith(b"\n"):
+            self.wait_until(lambda: select.select([self.process.stderr], [], [], 0)[0])
+            byte = os.read(self.process.stderr.fileno(), 1)
+            assert byte, "the program has ended"
+            line += byte
+        return line.decode()
+
     def changes(self):
         """Returns the frames without the repeats."""
         return [now for before, now in zip([None] + self.frames, self.frames) if now != before]
@@ -103,3 +115,20 @@ class Sign:
 def write(path, text):
     with open(path, "w", encoding="utf-8") as file:
         file.write(text)
+
+
+def refuse_watches():
+    """From now on, the programs that this script starts find the system out of watches."""
+    add_watch = {"x86_64": 254, "aarch64": 27, "riscv64": 27}[platform.machine()]
+    steps = [
+        (0x20, 0, 0, 0),           # Load the system call's number.
+        (0x15, 0, 1, add_watch),   # If it's inotify_add_watch,
+        (0x06, 0, 0, 0x0005001C),  # fail with ENOSPC,
+        (0x06, 0, 0, 0x7FFF0000),  # and otherwise allow it.
+    ]
+    code = ctypes.create_string_buffer(b"".join(struct.pack("HBBI", *step) for step in steps))
+    seccomp_filter = struct.pack("HP", len(steps), ctypes.addressof(code))
+    no_new_privileges, set_seccomp, filter_mode = 38, 22, 2
+    prctl = ctypes.CDLL(None).prctl
+    assert prctl(no_new_privileges, *map(ctypes.c_ulong, (1, 0, 0, 0))) == 0
+    assert prctl(set_seccomp, ctypes.c_ulong(filter_mode), seccomp_filter) == 0

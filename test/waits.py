@@ -1,25 +1,16 @@
 #!/usr/bin/env python3
 """Checks what the built program says of a save that's held up, with a watch and without one."""
-import ctypes
 import fcntl
 import os
-import platform
-import select
 import signal
-import struct
 import time
 
-from fake_board import Sign, write
+from fake_board import Sign, refuse_watches, write
 
 ONES, TWOS, THREES, EIGHTS = ([glyph] * 4 for glyph in (0x06, 0x5B, 0x4F, 0x7F))
 BEING_WRITTEN = "refresher: the message file is still being written, so the sign keeps its text\n"
 FOLLOWING = "refresher: following the message file again\n"
 NO_WATCH = "refresher: the message file can't be watched, so it's being checked every second\n"
-
-
-def next_line(sign):
-    sign.wait_until(lambda: select.select([sign.process.stderr], [], [], 0)[0])
-    return sign.process.stderr.readline()
 
 
 def seconds_until_shown(sign, frame):
@@ -40,29 +31,12 @@ def save_slowly(sign):
     with open("message", "w") as saving:
         saving.write("22")
         saving.flush()
-        assert next_line(sign) == BEING_WRITTEN
+        assert sign.next_line() == BEING_WRITTEN
         assert 5 <= time.monotonic() - start <= 7
         saving.write("22")
     assert seconds_until_shown(sign, TWOS) < 3
-    assert next_line(sign) == FOLLOWING
+    assert sign.next_line() == FOLLOWING
     assert sign.changes() == [ONES, TWOS]
-
-
-def refuse_watches():
-    """From now on, the programs that this script starts find the system out of watches."""
-    add_watch = {"x86_64": 254, "aarch64": 27, "riscv64": 27}[platform.machine()]
-    steps = [
-        (0x20, 0, 0, 0),           # Load the system call's number.
-        (0x15, 0, 1, add_watch),   # If it's inotify_add_watch,
-        (0x06, 0, 0, 0x0005001C),  # fail with ENOSPC,
-        (0x06, 0, 0, 0x7FFF0000),  # and otherwise allow it.
-    ]
-    code = ctypes.create_string_buffer(b"".join(struct.pack("HBBI", *step) for step in steps))
-    seccomp_filter = struct.pack("HP", len(steps), ctypes.addressof(code))
-    no_new_privileges, set_seccomp, filter_mode = 38, 22, 2
-    prctl = ctypes.CDLL(None).prctl
-    assert prctl(no_new_privileges, *map(ctypes.c_ulong, (1, 0, 0, 0))) == 0
-    assert prctl(set_seccomp, ctypes.c_ulong(filter_mode), seccomp_filter) == 0
 
 
 write("message", "1111")
@@ -83,7 +57,7 @@ refuse_watches()
 write("message", "1111")
 with Sign("message", 4) as sign:
     sign.wait_for_frame(ONES)
-    assert next_line(sign) == NO_WATCH
+    assert sign.next_line() == NO_WATCH
     save_slowly(sign)
 
     write("draft", "3333")
