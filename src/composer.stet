@@ -34,26 +34,24 @@ fn Sources.apply(edit self, take update: Update) -> (List<Glyph>, Int)? {
 
   claim @revision == old @revision + 1
   claim if result is some((message, revision)) {
-    message == glyphs.encode(@alphabet, @text.char_list()) and revision == @revision
+    message == glyphs.encode(@alphabet, @text) and revision == @revision
   }
 
   // New definitions only send a scrolling text back to its start if they change its glyphs.
   claim (result is none)
     == (old update is :alphabet(_)
-      and glyphs.encode(@alphabet, @text.char_list())
-        == glyphs.encode(old @alphabet, @text.char_list()))
+      and glyphs.encode(@alphabet, @text) == glyphs.encode(old @alphabet, @text))
 
   @revision += 1
   match take update {
     :text(text) => {
       @text = text
-      (glyphs.encode(@alphabet, @text.char_list()), @revision)
+      (glyphs.encode(@alphabet, @text), @revision)
     }
     :alphabet(alphabet) => {
       former = replace(edit @alphabet, alphabet)
-      chars = @text.char_list()
-      message = glyphs.encode(@alphabet, chars)
-      if message == glyphs.encode(former, chars) { none } else { (message, @revision) }
+      message = glyphs.encode(@alphabet, @text)
+      if message == glyphs.encode(former, @text) { none } else { (message, @revision) }
     }
   }
 }

@@ -4,7 +4,7 @@ fn defining(definitions: Str) -> Alphabet {
   Alphabet.parse(:seven, definitions) catch _ { panic("the definitions are good") }
 }
 
-fn plain(text: Str) -> List<Glyph> { glyphs.encode(Alphabet(:seven), text.char_list()) }
+fn plain(text: Str) -> List<Glyph> { glyphs.encode(Alphabet(:seven), text) }
 
 with Inbox = inbox.Latest(), Composer = Sources { text: "é5", alphabet: defining("é=E") }
 

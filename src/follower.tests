@@ -48,7 +48,7 @@ fn overwrite(text: Str) {
 // Whether these texts, and no others, have been sent to the sign.
 fn were_sent(texts: [Str]) -> Bool {
   Inbox.put.calls.map(call => call.args.message)
-    == texts.map(text => glyphs.encode(Alphabet(:fourteen), text.char_list()))
+    == texts.map(text => glyphs.encode(Alphabet(:fourteen), text))
 }
 
 test "a save is sent at once, whether it's in place or by a rename" {
@@ -313,10 +313,7 @@ test "however saves and reads interleave, only whole texts are sent, in order, u
     ),
   )
 
-  whole = List.filled_by(
-    saves.size,
-    number => glyphs.encode(Alphabet(:fourteen), "{number}34".char_list()),
-  )
+  whole = List.filled_by(saves.size, number => glyphs.encode(Alphabet(:fourteen), "{number}34"))
   sent = Inbox.put.calls.map(call => call.args.message)
   expect sent == whole.filter(text => sent.has(text))
   expect sent.last() == whole.last()
@@ -806,7 +803,7 @@ fn following_both(message: Str, definitions: Str, story: fn() fails io.Error) {
 // Whether the sign has been sent what these texts look like with no glyph file, and nothing else.
 fn were_spelled(texts: [Str]) -> Bool {
   Inbox.put.calls.map(call => call.args.message)
-    == texts.map(text => glyphs.encode(Alphabet(:seven), text.char_list()))
+    == texts.map(text => glyphs.encode(Alphabet(:seven), text))
 }
 
 fn reports() -> List<Text> {
@@ -972,8 +969,7 @@ test "however both files are saved at once, the sign gets whole, good saves, in 
   for message in 0..=messages.size {
     for spelling in 0..=definitions.size {
       if spelling > 0 and definitions[spelling - 1].is_wrong { continue }
-      versions[glyphs.encode(Alphabet(:seven), "{message}{spelling}_-".char_list())] =
-        (message, spelling)
+      versions[glyphs.encode(Alphabet(:seven), "{message}{spelling}_-")] = (message, spelling)
     }
   }
 

@@ -33,21 +33,21 @@ spec fn folded(marks: [Mark]) -> [Glyph] {
 }
 
 // Spells out each character, and folds each decimal point into the glyph before it.
-pub fn encode(alphabet: Alphabet, text: [Char]) -> List<Glyph> {
-  claim result == folded(spelled(alphabet, text))
+pub fn encode(alphabet: Alphabet, text: Str) -> List<Glyph> {
+  claim result == folded(spelled(alphabet, text.char_list()))
 
   // A price never loses or gains a point, and nothing that's spelled goes dark.
   claim result.count(glyph => glyph.has_point)
-    == spelled(alphabet, text).count(mark => mark is :point)
+    == spelled(alphabet, text.char_list()).count(mark => mark is :point)
   claim result.count(glyph => glyph.segments != 0)
-    == spelled(alphabet, text).count(mark => mark is not :point and mark != :digit(0))
+    == spelled(alphabet, text.char_list()).count(mark => mark is not :point and mark != :digit(0))
 
   // Whatever the glyph file says, only a space can light nothing.
   claim result.count(glyph => glyph.has_point) + result.count(glyph => glyph.segments != 0)
-    >= text.count(char => char != ' ')
+    >= text.char_list().count(char => char != ' ')
 
   var glyphs = List<Glyph>()
-  for char in text {
+  for char in text.chars {
     if alphabet.spellings.get(char) is some(spelling) {
       for mark in spelling { add_mark(edit glyphs, mark) }
     } else {
@@ -72,14 +72,15 @@ fn add_mark(edit glyphs: List<Glyph>, mark: Mark) {
 }
 
 // Returns the characters that would be shown as the placeholder, in order of first appearance.
-pub fn missing(alphabet: Alphabet, text: [Char]) -> Set<Char> {
+pub fn missing(alphabet: Alphabet, text: Str) -> Set<Char> {
   claim every char: Char {
     result.has(char)
-      == (text.has(char) and marks_of(alphabet, char).has(:digit(alphabet.typeface.placeholder())))
+      == (text.char_list().has(char)
+        and marks_of(alphabet, char).has(:digit(alphabet.typeface.placeholder())))
   }
 
   var found = Set<Char>()
-  for char in text {
+  for char in text.chars {
     if char != '.' and alphabet.typeface.lookup(char) is none and not alphabet.spellings.has(char) {
       found.add(char)
     }

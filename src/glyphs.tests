@@ -1,7 +1,7 @@
 import ./font { Font }
 
 fn shown(typeface: Font, definitions: Str, text: Str) -> List<(Int, Bool)> {
-  encode(Alphabet.parse(typeface, definitions), text.char_list())
+  encode(Alphabet.parse(typeface, definitions), text)
     .map(glyph => (Int(glyph.segments), glyph.has_point))
 }
 

@@ -131,7 +131,7 @@ fn show_preview(options: Options) -> u8 {
   claim before preview.print(typeface, message, digits) {
     any read_files(given) returned some(start) {
       given == options
-        and message == glyphs.encode(start.alphabet, start.message.text.char_list())
+        and message == glyphs.encode(start.alphabet, start.message.text)
         and typeface == start.alphabet.typeface
         and digits == options.digits
     }
@@ -142,7 +142,7 @@ fn show_preview(options: Options) -> u8 {
   claim never uses files except [files.read]
 
   start = read_files(options) else panic("nothing cancels a preview")
-  text = start.message.text.char_list()
+  text = start.message.text
   missing = glyphs.missing(start.alphabet, text)
   for char in missing {
     Log.line("refresher: no glyph for {glyph_file.char_name(char)}")
@@ -155,7 +155,7 @@ fn show_preview(options: Options) -> u8 {
 fn show(options: Options, device: Path) {
   claim before drive_sign(_, _, message) {
     any read_files(given) returned some(start) {
-      given == options and message == glyphs.encode(start.alphabet, start.message.text.char_list())
+      given == options and message == glyphs.encode(start.alphabet, start.message.text)
     }
   }
 
@@ -177,7 +177,7 @@ fn show(options: Options, device: Path) {
       claim drive_sign.calls.size <= if core == 0 { 1 } else { 0 }
 
       if core == 0 {
-        drive_sign(options, device, glyphs.encode(start.alphabet, start.message.text.char_list()))
+        drive_sign(options, device, glyphs.encode(start.alphabet, start.message.text))
       } else if core == 1 {
         follower.run(options.message.path(), :message, typeface, start.message)
       } else if options.glyphs is some(file) and start.glyph_save is some(first) {

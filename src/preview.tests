@@ -1,7 +1,7 @@
 import ./glyph_file { Alphabet }
 
 fn drawn(typeface: Font, text: Str) -> Text {
-  draw_row(typeface, glyphs.encode(Alphabet(typeface), text.char_list())).utf8_lossy()
+  draw_row(typeface, glyphs.encode(Alphabet(typeface), text)).utf8_lossy()
 }
 
 test "seven segments take three lines" {
