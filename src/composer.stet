@@ -7,7 +7,13 @@ import ./inbox { Inbox }
 pub locked port Composer = Sources { apply }
 
 // The last message that was saved, the last good glyph file, and how many changes they've had.
-pub data Sources { text: Text, alphabet: Alphabet, revision: Int = 0 }
+pub type Sources { text: Text, alphabet: Alphabet, revision: Int }
+
+pub fn Sources.new(take text: Text, take alphabet: Alphabet) -> Sources {
+  claim result.text == old text and identical(result.alphabet, old alphabet)
+
+  Sources { text, alphabet, revision: 0 }
+}
 
 pub type Update = text(Text) | alphabet(Alphabet)
 

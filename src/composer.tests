@@ -6,7 +6,7 @@ fn defining(definitions: Str) -> Alphabet {
 
 fn plain(text: Str) -> List<Glyph> { glyphs.encode(Alphabet(:seven), text) }
 
-with Inbox = inbox.Latest(), Composer = Sources { text: "é5", alphabet: defining("é=E") }
+with Inbox = inbox.Latest(), Composer = Sources("é5", defining("é=E"))
 
 test "a new text is spelled by the latest definitions" {
   submit(:alphabet(defining("é=E\n€=EUR")))

@@ -20,7 +20,7 @@ with Fs, Disk, Disks, FileInfo, FileControl = disk(),
   Random = FakeRandom.new(),
   Log = FakeLog.new(),
   Inbox = inbox.Latest(),
-  Composer = composer.Sources { text: "OLD", alphabet: Alphabet(:fourteen) }
+  Composer = composer.Sources("OLD", Alphabet(:fourteen))
 
 // The sign starts with this text, from the file as it is now.
 fn first_save() -> Save { Save { text: "OLD", stat: io.stat(file) } }
@@ -781,10 +781,7 @@ fn following_both(message: Str, definitions: Str, story: fn() fails io.Error) {
   io.save(glyph_path, definitions)
   first_message = Save { text: message, stat: io.stat(file) }
   first_glyphs = Save { text: definitions, stat: io.stat(glyph_path) }
-  with Composer = composer.Sources {
-    text: message,
-    alphabet: Alphabet.parse(:seven, definitions),
-  } {
+  with Composer = composer.Sources(message, Alphabet.parse(:seven, definitions)) {
     tasks.cancel_when(
       () => {
         wait(5s)

@@ -12,8 +12,17 @@ pub type Alphabet { pub readonly typeface: Font, pub readonly spellings: Map<Cha
     spelling.any(mark => mark != :digit(0)) and not spelling.has(:digit(@typeface.placeholder()))
   }
 
+  // A digit is never sent a segment that it doesn't have.
+  claim every _, spelling in @spellings { fits(@typeface, spelling) }
+
   // Spaces and points are always themselves, and bytes that aren't UTF-8 are always noticed.
   claim not @spellings.has(' ') and not @spellings.has('.') and not @spellings.has('\u{fffd}')
+
+spec fn fits(typeface: Font, marks: [Mark]) -> Bool {
+  every mark in marks {
+    if typeface is :seven and mark is :digit(segments) { segments < 1 << 7 }
+  }
+}
 
 // Has only the built-in characters.
 pub fn Alphabet.new(typeface: Font) -> Alphabet { Alphabet { typeface, spellings: Map() } }
@@ -44,6 +53,8 @@ fn Alphabet.define(edit self, line: [Char]) {
 }
 
 fn parse_spelling(typeface: Font, chars: [Char]) -> List<Mark> {
+  claim if succeeds { fits(typeface, result) }
+
   var marks = List<Mark>(), rest = chars
   while rest.first() is some(char) {
     if char == '{' {
@@ -67,6 +78,8 @@ fn parse_spelling(typeface: Font, chars: [Char]) -> List<Mark> {
 }
 
 fn parse_drawing(typeface: Font, names: [Char]) -> Segments {
+  claim if succeeds and typeface is :seven { result < 1 << 7 }
+
   if names.is_empty() { fail Fault.empty_drawing }
   var segments: Segments = 0, rest = names
   while rest.first() is some(letter) {

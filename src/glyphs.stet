@@ -47,21 +47,63 @@ pub fn encode(alphabet: Alphabet, text: Str) -> List<Glyph> {
     >= text.char_list().count(char => char != ' ')
 
   var glyphs = List<Glyph>()
+  spec var done: [Char] = []
   for char in text.chars {
+    invariant done + _rest.char_list() == text.char_list()
+    invariant glyphs == folded(spelled(alphabet, done))
+
+    spec before = spelled(alphabet, done)
     if alphabet.spellings.get(char) is some(spelling) {
-      for mark in spelling { add_mark(edit glyphs, mark) }
+      for at, mark in spelling {
+        invariant glyphs == folded(before + spelling[..at])
+
+        proof one_more_mark(before + spelling[..at], mark)
+        add_mark(edit glyphs, mark)
+        prove before + spelling[..at + 1] == before + spelling[..at] + [mark]
+      }
     } else {
-      add_mark(
-        edit glyphs,
-        if char == '.' { :point } else { :digit(alphabet.typeface.shape(char)) },
-      )
+      mark: Mark = if char == '.' { :point } else { :digit(alphabet.typeface.shape(char)) }
+      proof one_more_mark(before, mark)
+      add_mark(edit glyphs, mark)
     }
+
+    prove spelled(alphabet, done + [char]) == before + marks_of(alphabet, char)
+    spec done = done + [char]
   }
 
+  proof folding_keeps_marks(spelled(alphabet, done))
+  proof every_char_lights(alphabet, done)
   glyphs
 }
 
+spec fn with_mark(glyphs: [Glyph], mark: Mark) -> [Glyph] {
+  if mark is :digit(segments) { return glyphs + [Glyph { segments }] }
+  if glyphs.last() is some(previous) and not previous.has_point {
+    glyphs[..glyphs.size - 1] + [Glyph { ..previous, has_point: true }]
+  } else {
+    glyphs + [Glyph { segments: 0, has_point: true }]
+  }
+}
+
+proof fn one_more_mark(marks: [Mark], mark: Mark) {
+  claim folded(marks + [mark]) == with_mark(folded(marks), mark)
+}
+
+proof fn folding_keeps_marks(marks: [Mark]) {
+  claim folded(marks).count(glyph => glyph.has_point) == marks.count(mark => mark is :point)
+  claim folded(marks).count(glyph => glyph.segments != 0)
+    == marks.count(mark => mark is not :point and mark != :digit(0))
+}
+
+proof fn every_char_lights(alphabet: Alphabet, text: [Char]) {
+  claim spelled(alphabet, text).count(mark => mark is :point)
+      + spelled(alphabet, text).count(mark => mark is not :point and mark != :digit(0))
+    >= text.count(char => char != ' ')
+}
+
 fn add_mark(edit glyphs: List<Glyph>, mark: Mark) {
+  claim glyphs == with_mark(old glyphs, mark)
+
   if mark is :digit(segments) {
     glyphs.push(Glyph { segments })
   } else if glyphs.last() is some(previous) and not previous.has_point {

@@ -159,6 +159,13 @@ fn show(options: Options, device: Path) {
     }
   }
 
+  // Each later edit is combined with the other file, starting from those same two saves.
+  claim before composer.Sources.new(text, alphabet) {
+    any read_files(_) returned some(start) {
+      text == start.message.text and identical(alphabet, start.alphabet)
+    }
+  }
+
   claim before follower.run(path, role, typeface, _) {
     (typeface is :seven) == (options.segments == 7) and match role {
       :message => path == options.message.path()
@@ -171,8 +178,7 @@ fn show(options: Options, device: Path) {
 
   // The scan has a core to itself, so that a slow disk or a long text can't make the sign flicker.
   // So has each file, since a read holds up its core.
-  with Inbox = inbox.Latest(),
-      Composer = composer.Sources { text: start.message.text, alphabet: start.alphabet } {
+  with Inbox = inbox.Latest(), Composer = composer.Sources(start.message.text, start.alphabet) {
     cores.each(if options.glyphs is none { 2 } else { 3 }, core => {
       claim drive_sign.calls.size <= if core == 0 { 1 } else { 0 }
 
