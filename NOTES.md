@@ -38,7 +38,7 @@ README.md has the limits of these rules.
 - If a watch can't be set up, or fails, for any reason, the program says so once and reads the file every second. While a change is waiting, it looks ten times a second. A file that's missing is given a second to come back before that's reported.
 - The program keeps trying for a watch, and says nothing when it gets one, or loses it again.
 - The preview refuses the options that the sign would, such as a `--baud` that's too slow. Signals act on it as on any command.
-- The preview and the glyph file's reports give only the number of a character that could upset a terminal: a control character, a line or paragraph separator, or a mark that changes the direction of text.
+- The preview gives only the number of any character that could upset a terminal: a control character, a line or paragraph separator, or a mark that changes the direction of text.
 - A board that takes nothing for two seconds counts as lost. The program doesn't reconnect, so have a supervisor restart it.
 - The program needs permission to read and write the device. While it has it, a second copy is refused, and nobody but root can open it. A copy that's refused leaves the first one's exclusive mode alone.
 - SIGINT, SIGTERM, SIGHUP, SIGQUIT and SIGXCPU let the frame finish, turn the sign off, and then end the program. After SIGXCPU it exits with 152, and each of the others ends it by that signal. Other signals, such as Ctrl-Z and SIGUSR1, are ignored. SIGKILL, SIGSTOP, SIGTTIN, SIGTTOU and the signals of a crash, such as SIGABRT, can't be, so they leave it to the board to turn the sign off. Starting the program after `trap '' TTIN TTOU` rules out those two, as when it logs in the background under `stty tostop`.
