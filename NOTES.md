@@ -1,7 +1,7 @@
 # Notes
 
 ## Open questions about the spec
-None.
+- Should an edit that only waits for a pass be exempt from rule 8? A pass can outlast seven seconds, and the ticket for `--finish-scroll` doesn't name that rule, so it's kept: a long wait is reported. A shop that keeps rewriting a long text may get that line once in every pass.
 
 ## Rules that must always hold
 1. No digit ever flashes another digit's segments: every anode enable comes after a segment latch that was made while all anodes were off.
@@ -14,6 +14,8 @@ None.
 8. An old text never stays up without a reason: an edit of either file that the program has noticed is either shown, or reported within seven seconds. Neither file holds up the other's edits.
 9. The device isn't left reserved: whenever a stop signal or an error ends the program, it gives back the exclusive mode that it set.
 10. The preview tells the truth: it shows exactly the glyphs that the sign gets from the same files and options, and never touches the device.
+11. With `--finish-scroll`, no edit cuts a scrolling text short: until its pass ends, the frames are what they'd have been with no save.
+12. When a pass ends, the sign shows the latest text that's ready, and never an earlier one.
 
 README.md has the limits of these rules.
 
@@ -21,6 +23,8 @@ README.md has the limits of these rules.
 - A short text is at the left. Spaces in the file are kept, so they can move it to the right.
 - A long text rests at its start for four steps, scrolls left, and comes around after three blanks. A step is a whole number of frames, so `--speed` is rounded to the nearest step, and a tie goes to the slower one.
 - A new text begins at its start. Saving the same text again doesn't disturb the scroll, and nor does a save of the glyph file that leaves the text's glyphs as they were.
+- With `--finish-scroll`, a pass begins with its first frame. So a text that's ready before the sign's very first frame replaces the first one, and a save that hasn't counted or is still being spelled when a pass ends waits for the next.
+- An edit that's waiting for a pass is reported five seconds after its first change, including the time that its save took. That's said once in a pass, for both files together, and nothing is said when the text appears.
 - A point takes a digit of its own at the start of the text, or after another point. A point after a space lights that space's point.
 - On seven segments, K, M, V, W and X have no built-in glyph. Fourteen segments show every letter as a capital.
 - Accented letters have no built-in glyph. A character is a Unicode code point, so a combining accent or a compound emoji takes more than one placeholder, and a line of the glyph file can only define one of its parts.
