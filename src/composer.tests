@@ -11,15 +11,15 @@ with Inbox = inbox.Latest(), Composer = Sources("é5", defining("é=E"))
 test "a new text is spelled by the latest definitions" {
   submit(:alphabet(defining("é=E\n€=EUR")))
   submit(:text("é€"))
-  expect Inbox.collect() == plain("EEUR")
+  expect Inbox.collect(is_held: false) == plain("EEUR")
 }
 
 test "new definitions are only sent on if they change the text's glyphs" {
   submit(:alphabet(defining(each("é=E\n$=S", `é={adefg}`, "é=e\n5=S"))))
-  expect Inbox.collect() is none
+  expect Inbox.collect(is_held: false) is none
 
   submit(:alphabet(defining("é=c")))
-  expect Inbox.collect() == plain("c5")
+  expect Inbox.collect(is_held: false) == plain("c5")
 }
 
 test "when both files change at once, the sign ends up with both changes" {
@@ -33,5 +33,5 @@ test "when both files change at once, the sign ends up with both changes" {
     ),
   )
 
-  expect Inbox.collect() == plain("22")
+  expect Inbox.collect(is_held: false) == plain("22")
 }

@@ -23,8 +23,15 @@ fn Latest.put(edit self, take message: List<Glyph>, revision: Int) -> List<Glyph
   replace(edit @message, message)
 }
 
-fn Latest.collect(edit self) -> List<Glyph>? {
-  claim result == old @message and @message is none and @revision == old @revision
+// While the scan holds on to its text, a new one stays here. So if a later one replaces it, it's
+// not the scan that has to free it.
+fn Latest.collect(edit self, is_held: Bool) -> List<Glyph>? {
+  claim @revision == old @revision
+  claim if is_held {
+    result is none and @message == old @message
+  } else {
+    result == old @message and @message is none
+  }
 
-  @message.take()
+  if is_held { none } else { @message.take() }
 }

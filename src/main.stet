@@ -1,5 +1,5 @@
 // refresher FILE --device DEVICE --digits N [--segments 7|14] [--rate HZ] [--speed N] [--baud N]
-//   [--glyphs FILE] [--preview]
+//   [--glyphs FILE] [--finish-scroll] [--preview]
 //
 // Shows the text of FILE on a sign of multiplexed LED digits, or previews it in a terminal.
 import cli
@@ -57,6 +57,7 @@ data Options {
   speed: Speed = 4,            // how many digits a long text scrolls by in a second
   baud: Baud = 115_200,        // the serial line's speed
   glyphs: cli.File?,           // a file that spells characters, in lines such as €=EUR
+  finish_scroll: Bool,         // let a scrolling text finish before the next one appears
   preview: Bool,               // print what the sign would show, and exit
 }
 
@@ -238,7 +239,7 @@ fn drive_sign(options: Options, device: Path, take message: List<Glyph>) {
   line = serial_line.open(device, options.baud)
   {
     with Line = line, Board = SerialBoard() {
-      sign.run(edit display, 1s / (options.rate * options.digits))
+      sign.run(edit display, 1s / (options.rate * options.digits), options.finish_scroll)
     }
   } catch e {
     line.close()

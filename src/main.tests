@@ -142,6 +142,17 @@ test "a preview's rows are as wide as the sign, and a text that needs two scroll
     == [" _   _", "| | | |   |", "|     |    .", "", "", "", "   .", "", "4 of 3 digits: scrolls"]
 }
 
+test "a preview is the same with --finish-scroll as without it" with scenarios {
+  outcome = run_with("123456", "", "message --digits 4 --preview --finish-scroll")
+  expect outcome == run_with("123456", "", "message --digits 4 --preview")
+  expect outcome.exit_code == 0 and outcome.stdout.ends_with("\n6 of 4 digits: scrolls\n")
+}
+
+test "the help describes --finish-scroll" with scenarios {
+  expect run_with("", "", "--help").stdout
+    .contains("--finish-scroll  let a scrolling text finish before the next one appears\n")
+}
+
 test "the preview of an empty message has no rows" with scenarios {
   expect run_with("", "", "message --digits 8 --glyphs glyphs --preview")
     == CommandResult { stdout: "0 of 8 digits: stands still\n" }

@@ -42,6 +42,12 @@ pub fn Marquee.show(edit self, take message: List<Glyph>) {
   self = Marquee(message, @digits, @frames_per_step)
 }
 
+// Whether the text scrolls, and has shown some of its pass but not all. A pass runs from the first
+// frame of the rest until the text is about to be back at its start.
+pub fn Marquee.is_mid_pass(self) -> Bool {
+  @message.size > @digits and (@position > 0 or @frames_at_position > 0)
+}
+
 // Returns the glyphs for one frame, and scrolls if it's time to.
 pub fn Marquee.next_frame(edit self) -> List<Glyph> {
   claim result.size == @digits

@@ -7,8 +7,9 @@ import ./marquee { Marquee }
 import ./pacing { Pacer, Slot }
 import ./scan
 
-// Runs until the task is canceled, and then turns the sign off.
-pub fn run(edit display: Marquee, slot: Slot) {
+// Runs until the task is canceled, and then turns the sign off. With `finish_scroll`, a new text
+// waits until a scrolling one has finished its pass.
+pub fn run(edit display: Marquee, slot: Slot, finish_scroll: Bool) {
   claim before scan.show_frame(frame, _) { frame.size == (old display).digits }
 
   // Each frame is one view of one message, taken just after a look in the inbox.
@@ -65,7 +66,8 @@ pub fn run(edit display: Marquee, slot: Slot) {
   var pacer = Pacer(slot)
   while not tasks.is_canceled() {
     // This is the only place where the text changes, so no frame mixes two texts.
-    if Inbox.collect() is some(message) { display.show(message) }
+    is_held = finish_scroll and display.is_mid_pass()
+    if Inbox.collect(is_held) is some(message) { display.show(message) }
     frame = display.next_frame()
 
     // A frame is never cut short. It's brief, and a write to a hung board has its own time limit.

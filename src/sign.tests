@@ -30,9 +30,9 @@ with Board = FakeBoard {}, Inbox = inbox.Latest()
 fn letters(text: Str) -> List<Glyph> { text.bytes.map(byte => Glyph { segments: byte }) }
 
 // Runs a sign of three digits, whose frames take 30 ms, and returns the frames that it showed.
-fn frames(text: Str, time: Duration) -> Text {
+fn frames(text: Str, time: Duration, finish_scroll: Bool = false) -> Text {
   var display = Marquee(letters(text), 3, 1)
-  tasks.cancel_when(() => run(edit display, 10ms), () => { _ = tasks.sleep(time) })
+  tasks.cancel_when(() => run(edit display, 10ms, finish_scroll), () => { _ = tasks.sleep(time) })
   Board.shown.trim().utf8_lossy()
 }
 
@@ -57,9 +57,14 @@ test "a board that fails ends the run" {
 }
 
 // Puts each text in the inbox after its delay, while the sign runs.
-fn frames_with_edits(edits: [(Duration, Text)], time: Duration) -> Text {
+fn frames_with_edits(
+  edits: [(Duration, Text)],
+  time: Duration,
+  first: Str = "OLD",
+  finish_scroll: Bool = false,
+) -> Text {
   (shown, _) = tasks.all(
-    () => frames("OLD", time),
+    () => frames(first, time, finish_scroll),
     () => for index, (delay, text) in edits {
       _ = tasks.sleep(delay)
       _ = Inbox.put(letters(text), index + 1)
@@ -86,4 +91,73 @@ test "however the tasks interleave, each frame is the last text that arrived bef
   })
 
   expect shown == expected.join(" ") and shown.ends_with("TWO")
+}
+
+// The ten frames of a pass of ABCD, which take 300 ms.
+const pass: Text = "ABC ABC ABC ABC BCD CD_ D__ ___ __A _AB"
+
+fn finishing(first: Str, edits: [(Duration, Text)], time: Duration) -> Text {
+  frames_with_edits(edits, time, first, finish_scroll: true)
+}
+
+test "whenever in a pass a new text arrives, it appears after the pass, with its full rest" {
+  expect finishing("ABCD", [(Duration.from_ms(each(1..300)), "WXYZ")], 440ms)
+    == "{pass} WXY WXY WXY WXY XYZ"
+}
+
+test "a text that just misses the end of a pass waits for the whole of the next" {
+  expect finishing("ABCD", [(301ms, "NEW")], 620ms) == "{pass} {pass} NEW"
+}
+
+test "of the texts that arrive during a pass, only the latest appears, even if it's empty" {
+  (latest, frame) = each(("NEW", "NEW"), ("", "___"), ("ABCD", "ABC"))
+  expect finishing("ABCD", [(50ms, "ONE"), (100ms, "TWO"), (100ms, latest)], 350ms)
+    == "{pass} {frame} {frame}"
+}
+
+test "a text that stands still has no pass, even if it fills the sign" {
+  (text, frame) = each(("NEW", "NEW"), ("ABCD", "ABC"))
+  expect finishing("OLD", [(45ms, text)], 100ms) == "OLD OLD {frame} {frame}"
+}
+
+test "a stop doesn't wait for the pass, or show the text that's waiting" {
+  expect finishing("ABCD", [(45ms, "NEW")], 130ms) == "ABC ABC ABC ABC BCD" and Board.is_dark
+}
+
+test "unless it's told to finish the scroll, the sign cuts a pass short" {
+  expect frames_with_edits([(135ms, "NEW")], 160ms, "ABCD") == "ABC ABC ABC ABC BCD NEW"
+}
+
+type TextSize = Int where 0 <= it <= 6
+type Pause = Int where 0 <= it <= 400
+type FewEdits = List<(Pause, TextSize)> where it.size <= 6
+
+// The frames that a text has to be given before another may appear.
+fn whole_turn(text: Str) -> List<Text> {
+  if text.size <= 3 { return [text.pad_end(3, '_')] }
+  ring = "{text}___{text}"
+  var turn = List.filled(3, copy ring[..3])
+  for at in 0..text.size + 3 { turn.push(ring[at..at + 3]) }
+  turn
+}
+
+test "however edits and frames interleave, each turn is whole, and is the latest text's" (
+  edits: FewEdits,
+) {
+  var texts: List<Text> = ["OLDER"], timed = List<(Duration, Text)>()
+  for index, (pause, size) in edits {
+    text = "abcdefghijkl"[index..index + size]
+    texts.push(text)
+    timed.push((Duration.from_ms(pause), text))
+  }
+
+  shown = simulate(only: [], () => finishing("OLDER", timed, 4s))
+  boundaries = Inbox.collect.calls
+  var expected = List<Text>()
+  while boundaries.get(expected.size) is some(boundary) {
+    arrived = Inbox.put.calls.count(put => put.start_index < boundary.start_index)
+    expected.append(whole_turn(texts[arrived]))
+  }
+
+  expect shown == expected[..boundaries.size].join(" ")
 }
