@@ -17,7 +17,8 @@ pub fn Sources.new(take text: Text, take alphabet: Alphabet) -> Sources {
 
 pub type Update = text(Text) | alphabet(Alphabet)
 
-pub fn submit(take update: Update) {
+// `noticed_at` is when the first change that led to this update was noticed.
+pub fn submit(take update: Update, noticed_at: MonotonicTime) {
   claim before Composer.apply(applied) { identical(applied, old update) }
   claim before Inbox.put(message, revision) {
     last Composer.apply(_) returned some(composed) and composed == (message, revision)
@@ -27,7 +28,7 @@ pub fn submit(take update: Update) {
   claim after Composer.apply(_) returned some(_) { Inbox.put called }
 
   (message, revision) = Composer.apply(update) else return
-  _ = Inbox.put(message, revision)
+  _ = Inbox.put(message, revision, noticed_at)
 }
 
 // Returns the glyphs to show and their revision, or none if the sign should carry on as it is.

@@ -6,19 +6,21 @@ fn defining(definitions: Str) -> Alphabet {
 
 fn plain(text: Str) -> List<Glyph> { glyphs.encode(Alphabet(:seven), text) }
 
+fn submit_now(take update: Update) { submit(update, Clock.monotonic()) }
+
 with Inbox = inbox.Latest(), Composer = Sources("é5", defining("é=E"))
 
 test "a new text is spelled by the latest definitions" {
-  submit(:alphabet(defining("é=E\n€=EUR")))
-  submit(:text("é€"))
+  submit_now(:alphabet(defining("é=E\n€=EUR")))
+  submit_now(:text("é€"))
   expect Inbox.collect(is_held: false) == plain("EEUR")
 }
 
 test "new definitions are only sent on if they change the text's glyphs" {
-  submit(:alphabet(defining(each("é=E\n$=S", `é={adefg}`, "é=e\n5=S"))))
+  submit_now(:alphabet(defining(each("é=E\n$=S", `é={adefg}`, "é=e\n5=S"))))
   expect Inbox.collect(is_held: false) is none
 
-  submit(:alphabet(defining("é=c")))
+  submit_now(:alphabet(defining("é=c")))
   expect Inbox.collect(is_held: false) == plain("c5")
 }
 
@@ -28,7 +30,11 @@ test "when both files change at once, the sign ends up with both changes" {
     () => cores.map(
       [0, 1],
       core => for round in 1..=2 {
-        if core == 0 { submit(:text("é{round}")) } else { submit(:alphabet(defining("é={round}"))) }
+        if core == 0 {
+          submit_now(:text("é{round}"))
+        } else {
+          submit_now(:alphabet(defining("é={round}")))
+        }
       },
     ),
   )

@@ -220,6 +220,7 @@ fn Follower.check(edit self) {
 
 // The watch doesn't report every change, and not all that it reports is one, so this looks too.
 fn Follower.report_long_wait(edit self) {
+  status.report_held_edit(Clock.monotonic())  // This comes first, since the stat may fail.
   if io.stat(@path) != @latest.stat { @status.note_change(Clock.monotonic()) }
   @status.report_long_wait(Clock.monotonic())
 }
@@ -238,7 +239,8 @@ fn Follower.publish(edit self, take save: Save) {
   @latest = save
   if is_new {
     @rejection = none
-    composer.submit(@update()) catch wrong { @rejection = wrong }
+    noticed_at = @status.waiting_since else Clock.monotonic()
+    composer.submit(@update(), noticed_at) catch wrong { @rejection = wrong }
   }
 
   if @rejection is some(wrong) {

@@ -67,7 +67,7 @@ fn frames_with_edits(
     () => frames(first, time, finish_scroll),
     () => for index, (delay, text) in edits {
       _ = tasks.sleep(delay)
-      _ = Inbox.put(letters(text), index + 1)
+      _ = Inbox.put(letters(text), index + 1, Clock.monotonic())
     },
   )
 

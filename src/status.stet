@@ -1,9 +1,10 @@
 // Tells whoever edits a file why the sign doesn't show it, and says each thing once.
 import io
 import ./glyph_file { WrongLine }
+import ./inbox { Inbox }
 import ./text_file { Role }
 
-// A change that has waited this long, with no save counting, is reported.
+// A change that has waited this long, for a save to count or for a pass to end, is reported.
 const longest_silent_wait = 5s
 
 type Problem = being_written | failed(Text) | rejected(WrongLine)
@@ -11,7 +12,7 @@ type Problem = being_written | failed(Text) | rejected(WrongLine)
 pub type Status {
   role: Role,
   // When the first change was noticed that has been neither saved nor explained by a failure.
-  waiting_since: MonotonicTime?,
+  pub readonly waiting_since: MonotonicTime?,
   // What was last logged, if no save has counted since.
   problem: Problem?,
   has_reported_no_watch: Bool,
@@ -82,4 +83,12 @@ pub fn Status.report_no_watch(edit self) {
   if @has_reported_no_watch { return }
   Log.line("refresher: the {@role.title} can't be watched, so it's being checked every second")
   @has_reported_no_watch = true
+}
+
+// A pass can last any time, and the scan can't log. So both files' followers look, and whichever is
+// first says it.
+pub fn report_held_edit(now: MonotonicTime) {
+  if Inbox.mark_overdue(now, longest_silent_wait) {
+    Log.line("refresher: an edit is waiting for the scroll to finish")
+  }
 }
