@@ -1,0 +1,103 @@
+#!/usr/bin/env python3
+"""Saves texts during a pass of the built program with --finish-scroll, and counts the frames."""
+import os
+import signal
+import time
+
+from fake_board import POINT, Sign, write
+
+SHAPES = {"1": 0x06, "2": 0x5B, "3": 0x4F, "4": 0x66, "5": 0x6D, "6": 0x7D, "7": 0x07, "8": 0x7F,
+          "9": 0x6F, "C": 0x39, "E": 0x79, "_": 0}
+FINISH = "--finish-scroll"
+HELD_BACK = "refresher: an edit is waiting for the scroll to finish\n"
+
+
+def frames(text, count=1):
+    return [[SHAPES[char] for char in text]] * count
+
+
+def whole_pass(text):
+    ring = text + "___" + text
+    return [frame for at in range(len(text) + 3)
+            for frame in frames(ring[at:at + 4], 25 if at else 100)]
+
+
+def start(message, *options):
+    write("message", message)
+    return Sign("message", 4, *options)
+
+
+def first_frames(sign, count):
+    sign.wait_until(lambda: len(sign.frames) >= count)
+    return sign.frames[:count]
+
+
+def check(message, saves, expected, *options):
+    """Makes each save at about its frame, and expects these frames with nothing logged."""
+    with start(message, FINISH, *options) as sign:
+        for frame_number, path, text in saves:
+            first_frames(sign, frame_number)
+            write(path, text)
+        assert first_frames(sign, len(expected)) == expected, (saves, sign.changes())
+        assert sign.stop(signal.SIGTERM) == ""
+
+
+PASS = whole_pass("123456")
+assert PASS == frames("1234", 100) + [
+    frame for text in "2345 3456 456_ 56__ 6___ ___1 __12 _123".split() for frame in frames(text, 25)]
+
+check("123456", [(50, "message", "77")], PASS + frames("77__"))
+check("123456", [(50, "message", "77"), (120, "message", "88"), (200, "message", "987654")],
+      PASS + frames("9876", 100) + frames("8765"))
+check("123456", [(350, "message", "77")], PASS * 2 + frames("77__"))
+check("123456", [(50, "message", "77"), (150, "message", "123456")], PASS * 2)
+check("123456", [(50, "message", "")], PASS + frames("____"))
+
+for later_saves, after in ([], "C234"), ([(150, "message", "€7")], "C7__"):
+    write("glyphs", "€=E")
+    check("€23456", [(50, "glyphs", "€=C"), *later_saves], whole_pass("E23456") + frames(after),
+          "--glyphs", "glyphs")
+
+# Without the option, the new text appears before the old one has begun to scroll.
+with start("123456") as sign:
+    first_frames(sign, 50)
+    write("message", "77")
+    sign.wait_for_frame(*frames("77__"))
+    assert sign.changes() == frames("1234") + frames("77__")
+
+# A text that stands still is replaced at once, and the new one's pass begins there.
+with start("12.34", FINISH) as sign:
+    first_frames(sign, 120)
+    write("message", "987654")
+    sign.wait_for_frame(*frames("9876"))
+    began = sign.frames.index(*frames("9876"))
+    assert began < 170
+    first_frames(sign, began + 50)
+    write("message", "55")
+    still = [SHAPES["1"], SHAPES["2"] | POINT, SHAPES["3"], SHAPES["4"]]
+    assert first_frames(sign, began + 301) == [still] * began + whole_pass("987654") + frames("55__")
+
+# A stop doesn't wait for the pass.
+with start("123456", FINISH) as sign:
+    first_frames(sign, 50)
+    write("message", "77")
+    first_frames(sign, 120)
+    asked = time.monotonic()
+    assert sign.stop(signal.SIGTERM) == ""
+    assert time.monotonic() - asked < 0.5
+    assert sign.frames == PASS[:len(sign.frames)]
+
+# This pass takes 8 s, so the wait is reported. Huge texts that come and go don't disturb it.
+LONG = "123456789" * 2 + "12345678"
+write("draft", "8" * 50_000_000)
+write("later draft", "9" * 50_000_000)
+with start(LONG, FINISH) as sign:
+    first_frames(sign, 20)
+    saved = time.monotonic()
+    os.rename("draft", "message")
+    first_frames(sign, 200)
+    os.rename("later draft", "message")
+    assert sign.next_line() == HELD_BACK
+    assert 5 <= time.monotonic() - saved <= 7
+    assert first_frames(sign, 801) == whole_pass(LONG) + frames("9999")
+    assert sign.stop(signal.SIGTERM) == ""
