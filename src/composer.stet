@@ -20,9 +20,11 @@ pub type Update = text(Text) | alphabet(Alphabet)
 // `noticed_at` is when the first change that led to this update was noticed.
 pub fn submit(take update: Update, noticed_at: MonotonicTime) {
   claim before Composer.apply(applied) { identical(applied, old update) }
-  claim before Inbox.put(message, revision) {
+  claim before Inbox.put(message, revision, _) {
     last Composer.apply(_) returned some(composed) and composed == (message, revision)
   }
+
+  claim before Inbox.put(_, _, since) { since == noticed_at }
 
   claim Composer.apply.calls.size == 1
   claim after Composer.apply(_) returned some(_) { Inbox.put called }

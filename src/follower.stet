@@ -82,7 +82,7 @@ type Follower {
 pub fn run(path: Path, role: Role, typeface: Font, first: Save) {
   // The composer is only given the whole of a save that has just been confirmed, and only a glyph
   // file's if it's good.
-  claim before composer.submit(update) {
+  claim before composer.submit(update, _) {
     last Draft.confirm(_) returned some(save) and match update {
       :text(text) => role is :message and text == save.text
       :alphabet(alphabet) => role is :glyphs

@@ -21,6 +21,7 @@ import ./protocol { SerialBoard }
 import ./serial_line { Baud, Line, SerialLine }
 import ./sign
 import ./scan
+import ./status
 import ./text_file { Save }
 
 // No other code drives the board, so the scan's claims hold for the whole program.
@@ -46,6 +47,9 @@ claim never uses composer.submit except [follower.run]
 claim never uses Composer except [composer.submit]
 claim never uses Inbox.put except [composer.submit]
 claim never uses Inbox.collect except [sign.run]
+
+// Nor can other code use up the one report of an edit that's waiting there.
+claim never uses Inbox.mark_overdue except [status.report_held_edit]
 
 // Shows a file's text on a sign of multiplexed LED digits.
 data Options {
@@ -200,13 +204,14 @@ spec fn is_nearest_step(frames: Int, rate: Int, speed: Int) -> Bool {
 }
 
 fn drive_sign(options: Options, device: Path, take message: List<Glyph>) {
-  claim before sign.run(display, _) {
+  claim before sign.run(display, _, _) {
     display.message == old message
       and display.digits == options.digits
       and is_nearest_step(display.frames_per_step, options.rate, options.speed)
   }
 
-  claim before sign.run(_, slot) { slot.micros() == 1_000_000 / (options.rate * options.digits) }
+  claim before sign.run(_, slot, _) { slot.micros() == 1_000_000 / (options.rate * options.digits) }
+  claim before sign.run(_, _, finish_scroll) { finish_scroll == options.finish_scroll }
 
   // Each write is a lone all-off, or else the three commands that the scan has just given.
   claim before SerialLine.write(_, bytes) {

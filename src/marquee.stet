@@ -18,10 +18,19 @@ pub type Marquee {
 }
   // A text never sticks: it hasn't yet been at its position for as long as it's meant to stay.
   claim @frames_at_position < @stay()
+  claim @position < @message.size + 3
 
 // How many frames the text stays at its present position for.
 spec fn Marquee.stay(self) -> Int {
   if @position == 0 { 4 * @frames_per_step } else { @frames_per_step }
+}
+
+// A pass is a rest of four steps, and then a step at each other place in the text and its blanks.
+spec fn Marquee.pass_length(self) -> Int { (4 + @message.size - 1 + 3) * @frames_per_step }
+
+// How many frames of the present pass have been shown.
+spec fn Marquee.progress(self) -> Int {
+  @frames_at_position + if @position == 0 { 0 } else { (4 + @position - 1) * @frames_per_step }
 }
 
 pub fn Marquee.new(
@@ -45,6 +54,8 @@ pub fn Marquee.show(edit self, take message: List<Glyph>) {
 // Whether the text scrolls, and has shown some of its pass but not all. A pass runs from the first
 // frame of the rest until the text is about to be back at its start.
 pub fn Marquee.is_mid_pass(self) -> Bool {
+  claim result == (@message.size > @digits and @progress() != 0)
+
   @message.size > @digits and (@position > 0 or @frames_at_position > 0)
 }
 
@@ -62,6 +73,11 @@ pub fn Marquee.next_frame(edit self) -> List<Glyph> {
   } else {
     @position == old @position and @frames_at_position == old @frames_at_position + 1
   }
+
+  // A pass is over after all of its frames, and never sooner.
+  claim (old self).progress() < @pass_length()
+  claim @progress()
+    == if (old self).progress() + 1 == @pass_length() { 0 } else { (old self).progress() + 1 }
 
   frame = window(@message, @digits, @position)
   steps = if @position == 0 { steps_at_start } else { 1 }

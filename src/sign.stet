@@ -23,11 +23,11 @@ pub fn run(edit display: Marquee, slot: Slot, finish_scroll: Bool) {
   // That message is the last one that came from the inbox, or else the one that the sign began
   // with.
   claim before Marquee.show(_, message) {
-    last Inbox.collect() returned some(new) and new == message
+    last Inbox.collect(_) returned some(new) and new == message
   }
 
   claim before Marquee.next_frame(marquee) {
-    if last Inbox.collect() returned some(new) { marquee.message == new and marquee.position == 0 }
+    if last Inbox.collect(_) returned some(new) { marquee.message == new and marquee.position == 0 }
   }
 
   claim before Marquee.next_frame(marquee) {
@@ -36,6 +36,16 @@ pub fn run(edit display: Marquee, slot: Slot, finish_scroll: Bool) {
     } else {
       marquee.message == (old display).message
     }
+  }
+
+  // With the option, no edit cuts a scrolling text short, and nothing else restarts one.
+  claim before Marquee.show(marquee, _) { not (finish_scroll and marquee.is_mid_pass()) }
+  claim never uses Marquee.new except [Marquee.show]
+
+  // A text is only left in the inbox for that reason, so every other frame has the latest.
+  claim before Marquee.next_frame(marquee) {
+    last Inbox.collect(was_held) returned _
+      and was_held == (finish_scroll and marquee.is_mid_pass())
   }
 
   // The scan never waits for the disk or the log, or encodes a text.

@@ -88,6 +88,10 @@ pub fn Status.report_no_watch(edit self) {
 // A pass can last any time, and the scan can't log. So both files' followers look, and whichever is
 // first says it.
 pub fn report_held_edit(now: MonotonicTime) {
+  claim before Inbox.mark_overdue(at, limit) { at == now and limit == 5s }
+  claim Inbox.mark_overdue.calls.size == 1
+  claim Log.line.calls.size == if Inbox.mark_overdue returned true { 1 } else { 0 }
+
   if Inbox.mark_overdue(now, longest_silent_wait) {
     Log.line("refresher: an edit is waiting for the scroll to finish")
   }
