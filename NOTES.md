@@ -1,7 +1,7 @@
 # Notes
 
 ## Open questions about the spec
-- Should an edit that only waits for a pass be exempt from rule 8? A pass can outlast seven seconds, and the ticket for `--finish-scroll` doesn't name that rule, so it's kept: a long wait is reported. A shop that keeps rewriting a long text may get that line once in every pass.
+None.
 
 ## Rules that must always hold
 1. No digit ever flashes another digit's segments: every anode enable comes after a segment latch that was made while all anodes were off.
@@ -11,7 +11,7 @@
 5. An edit never makes the sign glitch: a frame comes from one whole message and one whole, good glyph file, and never from a mixture or a half-saved file, with a watch or without one.
 6. The sign looks steady: preparing a digit never allocates or frees memory, and no loading, waiting, checking or reporting holds up the scan.
 7. Interrupting the program never leaves one digit burning.
-8. An old text never stays up without a reason: an edit of either file that the program has noticed is either shown, or reported within seven seconds. Neither file holds up the other's edits.
+8. An old text never stays up without a reason: an edit of either file that the program has noticed is either shown, or reported within seven seconds, even if it only waits for a pass. Neither file holds up the other's edits.
 9. The device isn't left reserved: whenever a stop signal or an error ends the program, it gives back the exclusive mode that it set.
 10. The preview tells the truth: it shows exactly the glyphs that the sign gets from the same files and options, and never touches the device.
 11. With `--finish-scroll`, no edit cuts a scrolling text short: until its pass ends, the frames are what they'd have been with no save.
