@@ -102,11 +102,14 @@ class Sign:
         return [now for before, now in zip([None] + self.frames, self.frames) if now != before]
 
     def stop(self, signal):
-        """Checks that the signal ends the program between frames, and returns what it logged."""
         self.process.send_signal(signal)
+        return self.expect_stop(signal)
+
+    def expect_stop(self, signal):
+        """Checks that the signal ends the program between frames, and returns what it logged."""
         self.wait_until(lambda: self.process.poll() is not None)
-        self.wait_until(lambda: not self.anodes and not self.partial and not self.unread)
         assert not self.is_reserved()
+        self.wait_until(lambda: not self.anodes and not self.partial and not self.unread)
         ending = 152 if signal == SIGXCPU else -signal
         assert self.process.returncode == ending, self.process.returncode
         return self.process.stderr.read()
