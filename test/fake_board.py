@@ -110,9 +110,12 @@ class Sign:
         self.wait_until(lambda: self.process.poll() is not None)
         assert not self.is_reserved()
         self.wait_until(lambda: not self.anodes and not self.partial and not self.unread)
-        ending = 152 if signal == SIGXCPU else -signal
-        assert self.process.returncode == ending, self.process.returncode
+        assert self.process.returncode == ending(signal), self.process.returncode
         return self.process.stderr.read()
+
+
+def ending(signal):
+    return 152 if signal == SIGXCPU else -signal
 
 
 def write(path, text):

@@ -1,10 +1,17 @@
 #!/usr/bin/env python3
 """Stops the built program while something holds it up, and sends it more stop signals meanwhile."""
+import fcntl
+import itertools
+import os
+import resource
+import signal
 import termios
 import time
-from signal import SIGINT, SIGTERM
+from signal import SIGHUP, SIGINT, SIGQUIT, SIGTERM, SIGXCPU
 
-from fake_board import Sign, write
+from fake_board import Sign, ending, write
+
+STOPS = SIGINT, SIGTERM, SIGHUP, SIGQUIT, SIGXCPU
 
 
 def stall(sign):
@@ -13,6 +20,17 @@ def stall(sign):
     sign.listen(0.2)
 
 
+def hail(sign, seconds):
+    """Sends every stop signal over and over, for that long or until the program has ended."""
+    end = time.monotonic() + seconds
+    for number in itertools.cycle(STOPS):
+        if time.monotonic() > end or sign.process.poll() is not None:
+            return
+        sign.process.send_signal(number)
+        sign.listen(0.0001)
+
+
+resource.setrlimit(resource.RLIMIT_CORE, (0, 0))
 write("message", "1111")
 for second in SIGINT, SIGTERM:
     with Sign("message", 4) as sign:
@@ -33,3 +51,47 @@ for second in SIGINT, SIGTERM:
         assert sign.process.wait(30) == -SIGINT
         assert time.monotonic() - asked < 3 and not sign.is_reserved()
         assert sign.process.stderr.read() == "refresher: the board has stopped taking commands\n"
+
+# Whichever signal is first decides how the program ends, whatever follows it up to the last moment.
+for first in STOPS:
+    with Sign("message", 4) as sign:
+        stall(sign)
+        sign.process.send_signal(first)
+        sign.listen(0.1)
+        hail(sign, 0.3)
+        termios.tcflow(sign.slave, termios.TCOON)
+        hail(sign, 10)
+        assert sign.expect_stop(first) == ""
+
+    with open("message", "a"), Sign("message", 4) as sign:
+        assert "waiting for a save" in sign.next_line()
+        sign.process.send_signal(first)
+        sign.listen(0.1)
+        hail(sign, 10)
+        assert sign.process.poll() == ending(first)
+
+# A report that can't be written holds up the end for five seconds, no more and no less.
+for first in SIGINT, SIGXCPU:
+    write("doomed", "1111")
+    with Sign("doomed", 4) as sign:
+        sign.wait_until(lambda: sign.frames)
+        with open(f"/proc/{sign.process.pid}/fd/2", "wb") as log:
+            log.write(b"." * fcntl.fcntl(log, fcntl.F_GETPIPE_SZ))
+        os.remove("doomed")
+        sign.listen(3)
+        asked = time.monotonic()
+        sign.process.send_signal(first)
+        sign.listen(0.1)
+        hail(sign, 10)
+        assert 5 <= time.monotonic() - asked < 7
+        sign.expect_stop(first)
+
+# A signal that the program was started to ignore, as by nohup or a script's &, doesn't stop it.
+for ignored in STOPS:
+    usual = signal.signal(ignored, signal.SIG_IGN)
+    with Sign("message", 4) as sign:
+        signal.signal(ignored, usual)
+        sign.wait_until(lambda: sign.frames)
+        sign.process.send_signal(ignored)
+        sign.listen(0.2)
+        assert sign.stop(SIGINT if ignored == SIGTERM else SIGTERM) == ""
