@@ -10,9 +10,9 @@ None.
 4. No character vanishes: one that has no glyph shows as the placeholder, and never as a blank, and no glyph file can change that. Every spelling lights a segment or a point.
 5. An edit never makes the sign glitch: a frame comes from one whole message and one whole, good glyph file, and never from a mixture or a half-saved file, with a watch or without one.
 6. The sign looks steady: preparing a digit never allocates or frees memory, and no loading, waiting, checking or reporting holds up the scan.
-7. Interrupting the program never leaves one digit burning.
+7. Interrupting the program never leaves one digit burning: however many stop signals come, a working board is left dark.
 8. An old text never stays up without a reason: an edit of either file that the program has noticed is either shown, or reported within seven seconds, even if it only waits for a pass. Neither file holds up the other's edits.
-9. The device isn't left reserved: whenever a stop signal or an error ends the program, it gives back the exclusive mode that it set.
+9. The device isn't left reserved: whenever stop signals or an error end the program, it gives back the exclusive mode that it set.
 10. The preview tells the truth: it shows exactly the glyphs that the sign gets from the same files and options, and never touches the device.
 11. With `--finish-scroll`, no edit cuts a scrolling text short: until its pass ends, the frames are what they'd have been with no save.
 12. When a pass ends, the sign shows the latest text that's ready, and never an earlier one.
@@ -45,4 +45,4 @@ README.md has the limits of these rules.
 - The preview gives only the number of any character that could upset a terminal: a control character, a line or paragraph separator, or a mark that changes the direction of text.
 - A board that takes nothing for two seconds counts as lost. The program doesn't reconnect, so have a supervisor restart it.
 - The program needs permission to read and write the device. While it has it, a second copy is refused, and nobody but root can open it. A copy that's refused leaves the first one's exclusive mode alone.
-- SIGINT, SIGTERM, SIGHUP, SIGQUIT and SIGXCPU let the frame finish, turn the sign off, and then end the program. After SIGXCPU it exits with 152, and each of the others ends it by that signal. Other signals, such as Ctrl-Z and SIGUSR1, are ignored. SIGKILL, SIGSTOP, SIGTTIN, SIGTTOU and the signals of a crash, such as SIGABRT, can't be, so they leave it to the board to turn the sign off. Starting the program after `trap '' TTIN TTOU` rules out those two, as when it logs in the background under `stty tostop`.
+- SIGINT, SIGTERM, SIGHUP, SIGQUIT and SIGXCPU let the frame finish, turn the sign off, and then end the program. After SIGXCPU it exits with 152, and each of the others ends it by that signal. Only the first counts, and further ones change nothing. Other signals, such as Ctrl-Z and SIGUSR1, are ignored. SIGKILL, SIGSTOP, SIGTTIN, SIGTTOU and the signals of a crash, such as SIGABRT, can't be, so they leave it to the board to turn the sign off. Starting the program after `trap '' TTIN TTOU` rules out those two, as when it logs in the background under `stty tostop`.

@@ -7,7 +7,6 @@ import cores
 import error
 import io
 import sockets
-import unix { SignalKind }
 import ./board { Board }
 import ./composer { Composer }
 import ./follower
@@ -22,6 +21,7 @@ import ./serial_line { Baud, Line, SerialLine }
 import ./sign
 import ./scan
 import ./status
+import ./stopping
 import ./text_file { Save }
 
 // No other code drives the board, so the scan's claims hold for the whole program.
@@ -178,13 +178,13 @@ fn show(options: Options, device: Path) {
     }
   }
 
-  start = read_files(options) else return
+  start = stopping.without_cleanup(() => read_files(options)) else return
   typeface = start.alphabet.typeface
 
   // The scan has a core to itself, so that a slow disk or a long text can't make the sign flicker.
   // So has each file, since a read holds up its core.
   with Inbox = inbox.Latest(), Composer = composer.Sources(start.message.text, start.alphabet) {
-    cores.each(if options.glyphs is none { 2 } else { 3 }, core => {
+    stopping.with_cleanup(() => cores.each(if options.glyphs is none { 2 } else { 3 }, core => {
       claim drive_sign.calls.size <= if core == 0 { 1 } else { 0 }
 
       if core == 0 {
@@ -194,7 +194,7 @@ fn show(options: Options, device: Path) {
       } else if options.glyphs is some(file) and start.glyph_save is some(first) {
         follower.run(file.path(), :glyphs, typeface, first)
       }
-    })
+    }))
   }
 }
 
@@ -254,13 +254,6 @@ fn drive_sign(options: Options, device: Path, take message: List<Glyph>) {
   line.close()
 }
 
-// These turn the sign off and end the program. The rest are ignored where they can be, because a
-// scan that's killed or suspended leaves one digit on.
-const stop_signals: List<SignalKind> = [:int, :term, :hup, :quit, :xcpu]
-
-const ignored_signals =
-  SignalKind.all.filter(signal => signal.can_be_received and not stop_signals.has(signal))
-
 fn main() -> u8 {
   // A preview never drives the sign.
   claim before show(_, _) {
@@ -285,19 +278,9 @@ fn main() -> u8 {
   device =
     options.device?.path() else return cli.report(cli.invalid("refresher", "--device is needed"))
 
-  (exit_code, received) = sockets.until_signal(stop_signals, 5s, () => {
-    sockets.receive_signals(ignored_signals, _ => show(options, device)) catch e {
-      return io.report(1, "refresher: {e}")
-    }
+  sockets.receive_signals(stopping.ignored_signals, _ => show(options, device)) catch e {
+    return io.report(1, "refresher: {e}")
+  }
 
-    u8(0)
-  })
-
-  signal = received else return exit_code
-
-  // The runtime sometimes catches a SIGXCPU that the program sends itself, and then exits with this
-  // code. So it's always used, and that stop has only one ending.
-  if signal is :xcpu { return signal.exit_code() }
-  Signals.exit_with_signal(signal)
-  exit_code
+  0
 }

@@ -68,7 +68,7 @@ for first in STOPS:
         sign.process.send_signal(first)
         sign.listen(0.1)
         hail(sign, 10)
-        assert sign.process.poll() == ending(first)
+        assert sign.process.poll() == ending(first) and sign.process.stderr.read() == ""
 
 # A report that can't be written holds up the end for five seconds, no more and no less.
 for first in SIGINT, SIGXCPU:
@@ -94,4 +94,6 @@ for ignored in STOPS:
         sign.wait_until(lambda: sign.frames)
         sign.process.send_signal(ignored)
         sign.listen(0.2)
-        assert sign.stop(SIGINT if ignored == SIGTERM else SIGTERM) == ""
+        log = sign.stop(SIGINT if ignored == SIGTERM else SIGTERM)
+        # At a SIGQUIT that the program doesn't catch, the runtime lists its tasks.
+        assert log.startswith("waits: ") if ignored == SIGQUIT else log == ""
