@@ -5,7 +5,7 @@ import shutil
 import signal
 import time
 
-from fake_board import Sign, write
+from fake_board import MAX_BYTES, MAX_PARTS, Sign, write
 
 NUMERALS = [0x3F, 0x06, 0x5B, 0x4F, 0x66, 0x6D, 0x7D, 0x07, 0x7F, 0x6F, 0x77, 0x7C]
 PATH = "shop/message"
@@ -133,17 +133,16 @@ with Sign(PATH, 4) as sign:
     sign.wait_for_frame(frame(9))
     assert all(shown in [frame(numeral) for numeral in range(10)] for shown in sign.frames)
 
-# The scan has to carry on while a huge text is encoded.
-with Sign(PATH, 4) as sign:
+# The scan has to carry on while the longest texts are encoded.
+write("glyphs", "".join(f"{numeral}={str(numeral) * MAX_PARTS}\n" for numeral in range(1, 5)))
+with Sign(PATH, 4, "--glyphs", "glyphs") as sign:
     sign.listen(1.5)
-    write("shop/draft", "8" * 50_000_000)
-    sign.listen(0.5)
-    os.rename("shop/draft", PATH)
-    sign.listen(0.01)
     start, frames_before = time.monotonic(), len(sign.frames)
-    sign.wait_for_frame(frame(8))
+    for numeral in range(1, 5):
+        by_rename(str(numeral) * MAX_BYTES)
+        sign.wait_for_frame(frame(numeral))
     seconds = time.monotonic() - start
     rate = (len(sign.frames) - frames_before) / seconds
-    print(f"50 MB took {seconds:.2f} s to appear, at {rate:.0f} frames a second")
+    print(f"The longest text took {seconds / 4:.2f} s to appear, at {rate:.0f} frames a second")
     assert rate > 50
     assert sign.stop(signal.SIGTERM) == ""

@@ -12,6 +12,8 @@ from signal import SIGXCPU
 POINT = 1 << 14
 TCGETS2 = 0x802C542A
 TIOCGEXCL = 0x80045440
+MAX_BYTES = 100_000
+MAX_PARTS = 128
 
 
 class Sign:

@@ -4,7 +4,7 @@ import os
 import signal
 import time
 
-from fake_board import POINT, Sign, write
+from fake_board import MAX_BYTES, MAX_PARTS, POINT, Sign, write
 
 SHAPES = {"1": 0x06, "2": 0x5B, "3": 0x4F, "4": 0x66, "5": 0x6D, "6": 0x7D, "7": 0x07, "8": 0x7F,
           "9": 0x6F, "C": 0x39, "E": 0x79, "_": 0}
@@ -87,11 +87,12 @@ with start("123456", FINISH) as sign:
     assert time.monotonic() - asked < 0.5
     assert sign.frames == PASS[:len(sign.frames)]
 
-# This pass takes 8 s, so the wait is reported. Huge texts that come and go don't disturb it.
+# This pass takes 8 s, so the wait is reported. The longest texts come and go meanwhile.
 LONG = "123456789" * 2 + "12345678"
-write("draft", "8" * 50_000_000)
-write("later draft", "9" * 50_000_000)
-with start(LONG, FINISH) as sign:
+write("glyphs", f"X={'8' * MAX_PARTS}\nY={'9' * MAX_PARTS}\n")
+write("draft", "X" * MAX_BYTES)
+write("later draft", "Y" * MAX_BYTES)
+with start(LONG, FINISH, "--glyphs", "glyphs") as sign:
     first_frames(sign, 20)
     saved = time.monotonic()
     os.rename("draft", "message")

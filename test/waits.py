@@ -5,7 +5,7 @@ import os
 import signal
 import time
 
-from fake_board import Sign, refuse_watches, write
+from fake_board import MAX_BYTES, Sign, refuse_watches, write
 
 ONES, TWOS, THREES, EIGHTS = ([glyph] * 4 for glyph in (0x06, 0x5B, 0x4F, 0x7F))
 BEING_WRITTEN = "refresher: the message file is still being written, so the sign keeps its text\n"
@@ -64,12 +64,12 @@ with Sign("message", 4) as sign:
     os.rename("draft", "message")
     assert seconds_until_shown(sign, THREES) < 3
 
-    # A huge text is read again every second, and the scan has to carry on.
-    write("draft", "8" * 50_000_000)
+    # The largest file is read again every second, and the scan has to carry on.
+    write("draft", "8" * MAX_BYTES)
     os.rename("draft", "message")
     seconds = seconds_until_shown(sign, EIGHTS)
     rate = frame_rate_during(sign, lambda: sign.listen(3))
-    print(f"With no watch, 50 MB took {seconds:.2f} s to appear, then {rate:.0f} frames a second")
+    print(f"With no watch, it took {seconds:.2f} s to appear, then {rate:.0f} frames a second")
     assert rate > 50
     assert sign.stop(signal.SIGTERM) == ""
     assert sign.changes() == [ONES, TWOS, THREES, EIGHTS]
