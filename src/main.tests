@@ -157,3 +157,26 @@ test "the preview of an empty message has no rows" with scenarios {
   expect run_with("", "", "message --digits 8 --glyphs glyphs --preview")
     == CommandResult { stdout: "0 of 8 digits: stands still\n" }
 }
+
+test "a spelling may have 128 parts, however many characters those take" with scenarios {
+  arguments = "message --digits 4 --glyphs glyphs --preview"
+  (part, count) = each((`{abc}`, 128), ("1.", 64))
+  expect run_with("X", "X={part.repeat(count)}", arguments).stdout
+    .ends_with("\n{count} of 4 digits: scrolls\n")
+  expect run_with("X", "X={part.repeat(count)}{each("1", " ", ".", `{a}`)}", arguments)
+    == CommandResult {
+      exit_code: 1,
+      stderr: "refresher: \"glyphs\" line 1: the spelling has more than 128 parts\n",
+    }
+}
+
+test "either file may have 100,000 bytes, and a larger one is refused at the start" with scenarios {
+  (largest, too_large) = ("\n".repeat(100_000), "\n".repeat(100_001))
+  expect run_with(largest, largest, "{with_glyphs} --preview").exit_code == 0
+
+  (name, message, definitions) = each(("message", too_large, ""), ("glyphs", "", too_large))
+  expect run_with(message, definitions, "{with_glyphs} {each("", "--preview")}") == CommandResult {
+    exit_code: 1,
+    stderr: "refresher: \"{name}\": it's larger than 100,000 bytes\n",
+  }
+}
