@@ -46,16 +46,21 @@ pub fn encode(alphabet: Alphabet, text: Str) -> List<Glyph> {
   claim result.count(glyph => glyph.has_point) + result.count(glyph => glyph.segments != 0)
     >= text.char_list().count(char => char != ' ')
 
+  // Nor can it make a text so long that it fills the memory.
+  claim result.size <= 128 * text.char_list().size
+
   var glyphs = List<Glyph>()
   spec var done: [Char] = []
   for char in text.chars {
     invariant done + _rest.char_list() == text.char_list()
     invariant glyphs == folded(spelled(alphabet, done))
+    invariant glyphs.size <= 128 * done.size
 
     spec before = spelled(alphabet, done)
     if alphabet.spellings.get(char) is some(spelling) {
       for at, mark in spelling {
         invariant glyphs == folded(before + spelling[..at])
+        invariant glyphs.size <= 128 * done.size + at
 
         proof one_more_mark(before + spelling[..at], mark)
         add_mark(edit glyphs, mark)

@@ -41,6 +41,11 @@ claim never uses Exec except [serial_line.open, SerialLine.close]
 claim never uses files except [files.read, Exec.open_stream, io.open_to_write, io.File.lock]
 claim never uses io.open_to_write except [serial_line.lock]
 
+// No file can fill the memory, since at most 100,000 bytes of one are ever read.
+claim before io.read(_, max_bytes) { max_bytes <= 100_000 }
+claim never uses Fs.read except [io.read]
+claim never uses Disk.read_at except [io.read]
+
 // A text only reaches the sign from a follower, by way of the composer, and nothing else takes one
 // out of the inbox.
 claim never uses composer.submit except [follower.run]
