@@ -16,6 +16,7 @@ None.
 10. The preview tells the truth: it shows exactly the glyphs that the sign gets from the same files and options, and never touches the device.
 11. With `--finish-scroll`, no edit cuts a scrolling text short: until its pass ends, the frames are what they'd have been with no save.
 12. When a pass ends, the sign shows the latest text that's ready, and never an earlier one.
+13. Nothing that's saved in either file ends a running sign.
 
 README.md has the limits of these rules.
 
@@ -29,6 +30,7 @@ README.md has the limits of these rules.
 - On seven segments, K, M, V, W and X have no built-in glyph. Fourteen segments show every letter as a capital.
 - Accented letters have no built-in glyph. A character is a Unicode code point, so a combining accent or a compound emoji takes more than one placeholder, and a line of the glyph file can only define one of its parts.
 - Bytes that aren't UTF-8 show as the placeholder, and a byte-order mark is dropped. So a file that's saved as UTF-16 has a placeholder beside every letter.
+- The 100,000 bytes that a file may have include its line breaks and any byte-order mark.
 - Nothing is trimmed from a line of the glyph file, so a space at its end is part of the spelling. Segment names are in lower case, and naming one twice is harmless. A tab or another control character can be defined.
 - The rules below for saves, waits and watches hold for the message file and the glyph file, each by itself.
 - A save counts once the file has been closed or renamed into place, and then left alone for 20 ms, and nobody has it open for writing.

@@ -7,7 +7,7 @@ import unix { Change, ChangeKind }
 import ./composer
 import ./font { Font }
 import ./glyph_file { Alphabet, WrongLine }
-import ./text_file { Draft, Role, Save }
+import ./text_file { Draft, Role, Save, TooLarge }
 import ./status { Status }
 
 // How often to look for changes that the system doesn't report, and to try again after a failure.
@@ -99,7 +99,12 @@ pub fn run(path: Path, role: Role, typeface: Font, first: Save) {
   while not tasks.is_canceled() {
     follower.follow() catch e {
       if tasks.is_canceled() { return }
-      follower.report(e)
+      match e {
+        // A file that changes while it's read is only being saved.
+        io.Error { reason: :changed, .. } => follower.status.note_change(Clock.monotonic())
+        else => follower.status.report_failure(e)
+      }
+
       _ = tasks.sleep(check_interval)
     }
   }
@@ -137,8 +142,16 @@ fn Follower.watch(edit self) {
   var state: FileState = :unsure, last_read: io.Stat? = none, last_change = Clock.monotonic()
   while not tasks.is_canceled() {
     @report_long_wait()
-    draft: Draft? = if state is :saved { @read() } else { none }
-    if draft is some(found) { last_read = found.stat }
+    var draft: Draft? = none
+    if state is :saved {
+      last_read = io.stat(@path)
+
+      // The watch is kept, so that the next save is seen to begin.
+      draft = @read() catch TooLarge(failure) {
+        @status.report_failure(failure)
+        none
+      }
+    }
 
     patience = draft?.patience() else check_interval
     news = tasks.limit_waits(patience, () => next_changes(edit changes, place.name)) catch cause {
@@ -178,7 +191,7 @@ fn Follower.watch(edit self) {
 fn Follower.poll(edit self, cause: io.Error) {
   start = Clock.monotonic()
   @report_long_wait()
-  @check() catch e {
+  @check() catch io.Error(e) {
     if e.reason is not :missing or @status.has_failure() { fail e }
 
     // An editor may only have moved the file aside for a moment.
@@ -254,14 +267,5 @@ fn Follower.update(self) -> composer.Update {
   match @role {
     :message => :text(@latest.text)
     :glyphs => :alphabet(Alphabet.parse(@typeface, @latest.text))
-  }
-}
-
-fn Follower.report(edit self, failure: io.Error) {
-  // A file that changes while it's read is only being saved.
-  if failure.reason is :changed {
-    @status.note_change(Clock.monotonic())
-  } else {
-    @status.report_failure(failure)
   }
 }

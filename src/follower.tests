@@ -1070,3 +1070,22 @@ test "the scroll isn't blamed for a slow save, unless the scan is holding the te
     expect Log.lines.size == (if is_held { 3 } else { 2 }) and Log.lines.has(held_back) == is_held
   })
 }
+
+test "a file that's too large is reported once, and the next save is only shown whole" {
+  (has_watch, is_hidden) = each((true, false), (true, true), (false, false))
+  if not has_watch { refuse_watches() }
+  if is_hidden { hide_writers() }
+  following(() => {
+    overwrite("2".repeat(100_001))
+    wait(each(1500ms, 2500ms, 1m))
+    saving = begin_save(file)
+    wait(3s)
+    end_save(saving)
+    wait(3s)
+    expect were_sent(["1234"])
+    expect reports() == [
+      `refresher: "shop/message": it's larger than 100,000 bytes, so the sign keeps its text`,
+      following_again,
+    ]
+  })
+}

@@ -5,6 +5,9 @@ import ./font { Font, Segments }
 // One piece of a spelling, before points are folded. A space is a digit with no segments.
 pub type Mark = digit(Segments) | point
 
+// The most marks that a spelling may have.
+const max_parts = 128
+
 // The characters that the sign can show: the built-in ones, and those that have a spelling.
 pub type Alphabet { pub readonly typeface: Font, pub readonly spellings: Map<Char, List<Mark>> }
   // No spelling makes its character vanish, or passes for a character that has no glyph.
@@ -14,6 +17,8 @@ pub type Alphabet { pub readonly typeface: Font, pub readonly spellings: Map<Cha
 
   // A digit is never sent a segment that it doesn't have.
   claim every _, spelling in @spellings { fits(@typeface, spelling) }
+
+  claim every _, spelling in @spellings { spelling.size <= max_parts }
 
   // Spaces and points are always themselves, and bytes that aren't UTF-8 are always noticed.
   claim not @spellings.has(' ') and not @spellings.has('.') and not @spellings.has('\u{fffd}')
@@ -47,6 +52,7 @@ fn Alphabet.define(edit self, line: [Char]) {
   if @spellings.has(char) { fail Fault.repeated(char) }
 
   spelling = parse_spelling(@typeface, line[2..])
+  if spelling.size > max_parts { fail Fault.too_long }
   if spelling.all(mark => mark == :digit(0)) { fail Fault.dark }
   if spelling.has(:digit(@typeface.placeholder())) { fail Fault.placeholder_drawing }
   @spellings[char] = spelling
@@ -98,6 +104,7 @@ pub type Fault =
   | wrong_form
   | reserved
   | repeated(Char)
+  | too_long
   | dark
   | no_glyph(Char)
   | unknown_segment(Font, Text)
@@ -112,6 +119,7 @@ fn Fault.reason(self) -> LogLine {
     :wrong_form => "it has to be one character, then = and its spelling, as in €=EUR"
     :reserved => "a space or a point can't be defined"
     :repeated(char) => "{char_name(char)} is already defined on an earlier line"
+    :too_long => "the spelling has more than {max_parts} parts"
     :dark => "the spelling has to light a segment or a point"
     :no_glyph(char) => "{char_name(char)} has no built-in glyph and can't be used in a spelling"
     :unknown_segment(:seven, name) => "{quoted_line(name)} isn't one of the segments a to g"

@@ -65,6 +65,7 @@ test "any glyph file acts as a replacement of text, or else is rejected" (
     line = "{letter.char}={spelling}\n"
     is_wrong = letter is :space | :point
       or model.has(letter.char)
+      or spelled_as.size > 128
       or spelled_as.all(part => part is :space)
       or spelled_as.any(part => part is :comma | :euro)
 

@@ -1,5 +1,4 @@
 // Tells whoever edits a file why the sign doesn't show it, and says each thing once.
-import io
 import ./glyph_file { WrongLine }
 import ./inbox { Inbox }
 import ./text_file { Role }
@@ -50,7 +49,7 @@ pub fn Status.report_long_wait(edit self, now: MonotonicTime) {
   @problem = :being_written
 }
 
-pub fn Status.report_failure(edit self, failure: io.Error) {
+pub fn Status.report_failure(edit self, failure: any Shown) {
   @waiting_since = none
   problem: Problem = :failed("{failure}")
   if @problem == problem { return }

@@ -9,6 +9,18 @@ pub table Role | title: LogLine | kept: LogLine {
   glyphs       | "glyph file"   | "glyphs"
 }
 
+// No shop needs a larger file, and a huge one would fill the memory.
+const max_bytes = 100_000
+
+pub type TooLarge { path: Path }
+
+pub TooLarge is Shown {
+  fn text(self) -> LogLine {
+    limit = system.unquoted_line(max_bytes.with_commas())
+    "{quoted_line(@path.display())}: it's larger than {limit} bytes"
+  }
+}
+
 // What has been read only counts if the file then stays untouched for this long. Otherwise another
 // save may have begun, and emptied the file, just before the read.
 const settle_time = 20ms
@@ -57,7 +69,11 @@ pub fn Draft.read(path: Path, role: Role) -> Draft {
   // Reading a named pipe or a device might never end.
   if stat is some(found) and found.kind is not :file | :folder { fail io.error(path, :not_file) }
   had_writer = has_writer(path)
-  Draft { path, stat, had_writer, text: text_of(role, io.read(path)) }
+  contents = io.read(path, max_bytes) catch io.Error { reason: :too_large, .. } {
+    fail TooLarge { path }
+  }
+
+  Draft { path, stat, had_writer, text: text_of(role, contents) }
 }
 
 pub fn Draft.holds(self, text: Str) -> Bool { @text == text }
@@ -118,8 +134,10 @@ pub fn read_when_saved(path: Path, role: Role) -> Save? {
 
   var has_logged = false
   while not tasks.is_canceled() {
-    save = Draft.read(path, role).confirm_unwatched() catch e {
-      if e.reason is not :changed | :canceled { fail e }
+    save = Draft.read(path, role).confirm_unwatched() catch io.Error {
+      reason: :changed | :canceled,
+      ..,
+    } {
       none
     }
 
