@@ -1,71 +1,14 @@
 // Follows the message file or the glyph file, and gives the composer each complete save.
 import file_watch
 import io
-import system
 import tasks
-import unix { Change, ChangeKind }
 import ./composer
 import ./font { Font }
 import ./glyph_file { Alphabet, WrongLine }
+import ./lookout { Lookout, check_interval }
 import ./text_file { Draft, Role, Save, TooLarge }
 import ./status { Status }
-
-// How often to look for changes that the system doesn't report, and to try again after a failure.
-const check_interval = 1s
-
-// If Linux won't say who's writing, this is how long a write's close is waited for. There has to be
-// a limit, since a file that's truncated by its name is never closed.
-const longest_pause = 1m
-
-type FileState =
-  | writing  // A save has been seen to begin, and not to end.
-  | unsure   // A save may be under way.
-  | saved    // A save seems to have ended, and its text hasn't been passed on.
-  | handled
-
-table after_change(state: FileState, change: ChangeKind) -> FileState {
-  _        | :closed_after_write or :moved_here          => :saved
-  _        | :written                                    => :writing
-  :writing | :metadata_changed                           => :writing
-  :unsure  | :metadata_changed                           => :unsure
-  _        | :metadata_changed                           => :saved
-  _        | :created or :removed or :moved_away         => :unsure
-  _        | :events_lost or :unreadable or :watch_ended => :unsure
-}
-
-// Some changes, such as a new hard link, aren't followed by a close.
-fn has_ended_without_close(state: FileState, has_writer: Bool?, quiet_for: Duration) -> Bool {
-  if has_writer is some(is_open) { return not is_open }
-  state is not :writing or quiet_for >= longest_pause
-}
-
-// Where the file really is, once links have been followed.
-type Place { folder: Path, folder_id: (Int, Int)?, name: List<u8> }
-
-fn Place.new(path: Path) -> Place {
-  (folder, name) = text_file.locate(path)
-  folder_id = io.stat(folder).map(stat => (stat.device, stat.inode))
-  Place { folder, folder_id, name: system.raw_name_bytes(name) }
-}
-
-// Whether the path now leads somewhere else. One that leads nowhere may be in the middle of a save.
-fn Place.was_left_by(self, path: Path) -> Bool {
-  now = Place(path) catch io.Error { reason: :missing, .. } { return false }
-  now.folder_id != @folder_id or now.name != @name
-}
-
-fn Place.watch(self) -> file_watch.TreeWatch {
-  file_watch.watch_tree_filtered(@folder, [], (entry, _) => entry != @name)
-}
-
-// Waits for changes that may concern the file. The folder's own mode and times don't.
-fn next_changes(edit changes: file_watch.TreeWatch, name: [u8]) -> List<Change>? {
-  loop {
-    var batch = try changes.next_skipping((entry, _) => entry != name)
-    batch.retain(change => not (change.name.is_empty() and change.kind is :metadata_changed))
-    if not batch.is_empty() { return batch }
-  }
-}
+import ./watch { NoWatch }
 
 type Follower {
   path: Path,
@@ -110,14 +53,11 @@ pub fn run(path: Path, role: Role, typeface: Font, first: Save) {
   }
 }
 
-type NoWatch { cause: io.Error }
-
 fn Follower.follow(edit self) {
   @watch() catch NoWatch(lack) { @poll(lack.cause) }
 }
 
-// Returns when the watch has to be set up again. Editors often save by renaming a new file over the
-// old one, so it's the folder that is watched.
+// Returns when the watch has to be set up again.
 fn Follower.watch(edit self) {
   // A draft is only confirmed if the watch has waited since it was read, and reported nothing.
   claim before Draft.confirm(draft) {
@@ -135,15 +75,11 @@ fn Follower.watch(edit self) {
     }
   }
 
-  place = Place(@path) catch cause { fail NoWatch { cause } }
-  var changes = place.watch() catch cause { fail NoWatch { cause } }
-
-  // Whatever happened before the watch began wasn't seen.
-  var state: FileState = :unsure, last_read: io.Stat? = none, last_change = Clock.monotonic()
+  var watching = Lookout(@path), last_read: io.Stat? = none
   while not tasks.is_canceled() {
     @report_long_wait()
     var draft: Draft? = none
-    if state is :saved {
+    if watching.state is :saved {
       last_read = io.stat(@path)
 
       // The watch is kept, so that the next save is seen to begin.
@@ -153,35 +89,22 @@ fn Follower.watch(edit self) {
       }
     }
 
-    patience = draft?.patience() else check_interval
-    news = tasks.limit_waits(patience, () => next_changes(edit changes, place.name)) catch cause {
-      fail NoWatch { cause }
-    }
-
-    if news is some(batch) {
-      // A file that the path has left may never be quiet.
-      if place.was_left_by(@path) { return }
-
-      for change in batch {
-        if change.kind is :watch_ended { return }
-        state = after_change(state, change.kind)
-        last_change = Clock.monotonic()
-        if change.kind is :written { @status.note_change(last_change) }
-      }
-    } else if state is :writing | :unsure {
-      quiet_for = Clock.monotonic() - last_change
-      if has_ended_without_close(state, text_file.has_writer(@path), quiet_for) { state = :saved }
-    } else if io.stat(@path) != last_read {
-      // The watch missed a change, as it does when a link is pointed somewhere else.
-      return
-    } else if take draft is some(settled) {
-      // The close that was reported may have been another program's, and not the end of the save.
-      if settled.confirm() is some(save) {
-        @publish(save)
-        state = :handled
-      } else {
-        // A writer still counts for a moment after its close is reported, so it may be gone by now.
-        state = if text_file.has_writer(@path) == false { :saved } else { :unsure }
+    match watching.wait(draft?.patience() else check_interval) {
+      :left => return
+      :written => @status.note_change(Clock.monotonic())
+      :changed => {}
+      :quiet => if watching.state is :writing | :unsure {
+        watching.look_for_end()
+      } else if io.stat(@path) != last_read {
+        // The watch missed a change, as it does when a link is pointed somewhere else.
+        return
+      } else if take draft is some(settled) {
+        if settled.confirm() is some(save) {
+          @publish(save)
+          watching.note_confirmed()
+        } else {
+          watching.note_unconfirmed()
+        }
       }
     }
   }

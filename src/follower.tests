@@ -1,7 +1,7 @@
 import clock { FakeRandom }
 import file_details
 import system { Disks, FakeDisk, FakeLog }
-import unix { FakeWatch }
+import unix { ChangeKind, FakeWatch }
 import ./composer { Composer }
 import ./glyph_file { Alphabet }
 import ./glyphs

@@ -1,0 +1,77 @@
+// Tells from a file's changes when a save of it has ended.
+import tasks
+import unix { ChangeKind }
+import ./text_file
+import ./watch { FileWatch }
+
+// How often to look for changes that the system doesn't report, and to try again after a failure.
+pub const check_interval = 1s
+
+// If Linux won't say who's writing, this is how long a write's close is waited for. There has to be
+// a limit, since a file that's truncated by its name is never closed.
+const longest_pause = 1m
+
+pub type FileState =
+  | writing  // A save has been seen to begin, and not to end.
+  | unsure   // A save may be under way.
+  | saved    // A save seems to have ended, and its text hasn't been passed on.
+  | handled
+
+table after_change(state: FileState, change: ChangeKind) -> FileState {
+  _        | :closed_after_write or :moved_here          => :saved
+  _        | :written                                    => :writing
+  :writing | :metadata_changed                           => :writing
+  :unsure  | :metadata_changed                           => :unsure
+  _        | :metadata_changed                           => :saved
+  _        | :created or :removed or :moved_away         => :unsure
+  _        | :events_lost or :unreadable or :watch_ended => :unsure
+}
+
+// Some changes, such as a new hard link, aren't followed by a close.
+fn has_ended_without_close(state: FileState, has_writer: Bool?, quiet_for: Duration) -> Bool {
+  if has_writer is some(is_open) { return not is_open }
+  state is not :writing or quiet_for >= longest_pause
+}
+
+pub type Lookout {
+  path: Path,
+  changes: FileWatch,
+  pub readonly state: FileState,
+  last_change: MonotonicTime,
+}
+
+// Whatever happened before the watch began wasn't seen.
+pub fn Lookout.new(path: Path) -> Lookout {
+  Lookout { path, changes: FileWatch(path), state: :unsure, last_change: Clock.monotonic() }
+}
+
+pub type News =
+  | quiet
+  | written
+  | changed  // There was a change, but not a write.
+  | left     // The file is no longer where it's being watched, so it needs a new Lookout.
+
+// Returns as soon as there's a change, or else after `patience`.
+pub fn Lookout.wait(edit self, patience: Duration) -> News {
+  kinds = tasks.limit_waits(patience, () => @changes.next()) else return :quiet
+
+  // A file that the path has left may never be quiet.
+  if @changes.was_left_by(@path) or kinds.has(:watch_ended) { return :left }
+
+  for kind in kinds { @state = after_change(@state, kind) }
+  @last_change = Clock.monotonic()
+  if kinds.has(:written) { :written } else { :changed }
+}
+
+pub fn Lookout.look_for_end(edit self) {
+  quiet_for = Clock.monotonic() - @last_change
+  if has_ended_without_close(@state, text_file.has_writer(@path), quiet_for) { @state = :saved }
+}
+
+pub fn Lookout.note_confirmed(edit self) { @state = :handled }
+
+// The close that was reported may have been another program's, and not the end of the save.
+pub fn Lookout.note_unconfirmed(edit self) {
+  // A writer still counts for a moment after its close is reported, so it may be gone by now.
+  @state = if text_file.has_writer(@path) == false { :saved } else { :unsure }
+}
