@@ -374,6 +374,122 @@ test "however the text is changed, it's sent within seconds, whatever goes on be
   })
 }
 
+type Method =
+  | overwritten
+  | renamed
+  | made_again
+  | exchanged
+  | hard_linked
+  | link_repointed
+  | link_repointed_and_tidied
+  | folder_replaced
+  | never_closed
+
+type Afterthought = nothing | time_set | mode_set
+
+fn real_name() -> Text { io.real_path(file).trim_prefix("/here/") }
+
+// `gap` is how long the file is missing, if the method leaves it missing at all.
+fn publish_by(method: Method, text: Str, gap: Duration) {
+  io.make_folders("next")
+  io.save("next/message", text)
+  former = real_name()
+  if method is :made_again | :hard_linked { io.remove(file) }
+  if method is :folder_replaced { io.rename("shop", "retired") }
+  if not io.exists(file) { wait(gap) }
+  match method {
+    :overwritten | :made_again => overwrite(text)
+    :renamed => io.rename("next/message", file)
+    :exchanged => { expect io.swap("next/message", file) }
+    :hard_linked => file_details.make_hard_link("next/message", file)
+    :link_repointed | :link_repointed_and_tidied => {
+      io.rename("next/message", "shop/v{text}")
+      point_at(system.any_path("/here/shop/v{text}"))
+    }
+    :folder_replaced => io.rename("next", "shop")
+    :never_closed => {
+      Fs.files[former] = text.bytes
+      Watch.after(0s, :written, former)
+    }
+  }
+
+  if method is :link_repointed_and_tidied and former != "shop/message" {
+    io.remove(system.any_path(former))
+  }
+
+  io.remove_tree("retired")
+  io.remove_tree("next")
+}
+
+// These lie on both sides of the time between the follower's checks.
+table Period | time: Duration {
+  quick      | 100ms
+  half       | 500ms
+  nearly     | 990ms
+  second     | 1s
+  just_over  | 1010ms
+  double     | 2s
+}
+
+// Saves a count in these ways, in turn, and expects the sign never to be three seconds behind.
+fn count_along(ways: [(Method, Afterthought)], period: Duration, gap: Duration) {
+  following(() => {
+    start = Clock.monotonic()
+    var texts = List<List<glyphs.Glyph>>()
+    saves = 8000 / period.ms()
+    for round in 0..=saves + 3000 / period.ms() {
+      if round < saves {
+        (method, afterthought) = ways[round % ways.size]
+        publish_by(method, "{2001 + round}", gap)
+        texts.push(glyphs.encode(Alphabet(:fourteen), "{2001 + round}"))
+        target = real_name()
+        match afterthought {
+          :nothing => {}
+          :time_set => Watch.after(1ms, :written, target)
+          :mode_set => file_details.chmod(file, 0x1b6)
+        }
+      }
+
+      // Before the next round, the sign has to have caught up with every save that will be 3 s old.
+      wait(start + period * (round + 1) - Clock.monotonic())
+      due = min(round + 2 - 3000.ceil_div(period.ms()), saves)
+      sent = Inbox.put.calls.map(call => call.args.message)
+      expect sent == texts.filter(text => sent.has(text))
+      if due > 0 {
+        expect sent.last() is some(shown) and texts[due - 1..].has(shown)
+      }
+    }
+
+    expect reports().is_empty()
+  })
+}
+
+test "however a save is made, and however often, the sign counts along" {
+  way = (each(Method.all), each(Afterthought.all))
+  count_along([way], each(Period.all).time, each(0ms, 2ms, 50ms))
+}
+
+type FewWays = List<(Method, Afterthought)> where 1 <= it.size <= 4
+
+test "the sign counts along with any mixture of ways to save" (
+  ways: FewWays,
+  period: Period,
+  has_watch: Bool,
+) {
+  if not has_watch { refuse_watches() }
+  count_along(ways, period.time, 2ms)
+}
+
+test "a file that's cut short by its name, with no close, is left for a second in case more follows" {
+  following(() => {
+    publish_by(:never_closed, "12", 0s)
+    wait(990ms)
+    overwrite("1234")
+    wait(3s)
+    expect were_sent(["1234"])
+  })
+}
+
 const being_written: Text =
   "refresher: the message file is still being written, so the sign keeps its text"
 
