@@ -17,6 +17,7 @@ None.
 11. With `--finish-scroll`, no edit cuts a scrolling text short: until its pass ends, the frames are what they'd have been with no save.
 12. When a pass ends, the sign shows the latest text that's ready, and never an earlier one.
 13. Nothing that's saved in either file ends a running sign.
+14. A finished save reaches the sign, however it was made and however often.
 
 README.md has the limits of these rules.
 
@@ -38,7 +39,7 @@ README.md has the limits of these rules.
 - A report that the file is missing or can't be read ends a wait. If the file comes back and is still being written five seconds later, that's a new wait.
 - A save of a wrong glyph file ends a wait too. Another wrong save is only reported if the report would differ from the last one about that file.
 - An empty message file blanks the sign, and an empty glyph file drops every definition, once it has been left alone for a second.
-- A change that comes with no close, such as a link that's pointed somewhere else, is noticed within a few seconds, once nobody has the file open for writing. If Linux won't say that, a truncation with no close takes a minute.
+- A change that comes with no close, such as a link that's pointed somewhere else, is noticed within a second, and counts once nobody has the file open for writing. A truncation by name waits a second first, in case more follows.
 - The file has to be readable at the start. If a save is under way then, the program says so once, and doesn't open the device until the save has ended. If the file goes missing or can't be read later, the sign keeps its text or its glyphs, and the program says so once and keeps trying.
 - At the start, the glyph file is read first. If it's saved again while the program waits for the message file, that counts as a later edit.
 - If a watch can't be set up, or fails, for any reason, the program says so once and reads the file every second. While a change is waiting, it looks ten times a second. A file that's missing is given a second to come back before that's reported.

@@ -10,6 +10,10 @@ import ./text_file { Draft, Role, Save, TooLarge }
 import ./status { Status }
 import ./watch { NoWatch }
 
+// An editor or a script may only have moved the file aside for a moment, so this long passes before
+// it's reported as missing.
+const time_to_return = 1s
+
 type Follower {
   path: Path,
   role: Role,
@@ -79,13 +83,17 @@ fn Follower.watch(edit self) {
   while not tasks.is_canceled() {
     @report_long_wait()
     var draft: Draft? = none
-    if watching.state is :saved {
-      last_read = io.stat(@path)
-
-      // The watch is kept, so that the next save is seen to begin.
-      draft = @read() catch TooLarge(failure) {
-        @status.report_failure(failure)
-        none
+    {
+      if watching.has_save_ended() {
+        last_read = io.stat(@path)
+        draft = @read()
+      }
+    } catch e {
+      match e {
+        // The watch is kept through these two, so that the next save is seen to begin.
+        TooLarge(failure) => @status.report_failure(failure)
+        io.Error { reason: :missing, .. } if watching.quiet_for() < time_to_return => {}
+        else => fail e
       }
     }
 
@@ -93,9 +101,8 @@ fn Follower.watch(edit self) {
       :left => return
       :written => @status.note_change(Clock.monotonic())
       :changed => {}
-      :quiet => if watching.state is :writing | :unsure {
-        watching.look_for_end()
-      } else if io.stat(@path) != last_read {
+      :quiet if watching.is_mid_save() => {}
+      :quiet => if io.stat(@path) != last_read {
         // The watch missed a change, as it does when a link is pointed somewhere else.
         return
       } else if take draft is some(settled) {
@@ -117,10 +124,14 @@ fn Follower.poll(edit self, cause: io.Error) {
   @check() catch io.Error(e) {
     if e.reason is not :missing or @status.has_failure() { fail e }
 
-    // An editor may only have moved the file aside for a moment.
+    // Any save that counts is there for 20 ms, so these looks can't all fall in a script's gaps.
     @report_long_wait()
-    _ = tasks.sleep(check_interval)
-    if io.exists(@path) { return }
+    missed_at = Clock.monotonic()
+    while tasks.sleep(10ms) is :woke {
+      if io.exists(@path) { return }
+      if Clock.monotonic() - missed_at >= time_to_return { break }
+    }
+
     fail e
   }
 

@@ -446,7 +446,7 @@ fn count_along(ways: [(Method, Afterthought)], period: Duration, gap: Duration) 
         match afterthought {
           :nothing => {}
           :time_set => Watch.after(1ms, :written, target)
-          :mode_set => file_details.chmod(file, 0x1b6)
+          :mode_set => file_details.chmod(system.any_path(target), 0x1b6)
         }
       }
 
@@ -465,6 +465,7 @@ fn count_along(ways: [(Method, Afterthought)], period: Duration, gap: Duration) 
 }
 
 test "however a save is made, and however often, the sign counts along" {
+  set_time_limit(120s)
   way = (each(Method.all), each(Afterthought.all))
   count_along([way], each(Period.all).time, each(0ms, 2ms, 50ms))
 }

@@ -11,7 +11,7 @@ pub const check_interval = 1s
 // a limit, since a file that's truncated by its name is never closed.
 const longest_pause = 1m
 
-pub type FileState =
+type FileState =
   | writing  // A save has been seen to begin, and not to end.
   | unsure   // A save may be under way.
   | saved    // A save seems to have ended, and its text hasn't been passed on.
@@ -30,19 +30,23 @@ table after_change(state: FileState, change: ChangeKind) -> FileState {
 // Some changes, such as a new hard link, aren't followed by a close.
 fn has_ended_without_close(state: FileState, has_writer: Bool?, quiet_for: Duration) -> Bool {
   if has_writer is some(is_open) { return not is_open }
-  state is not :writing or quiet_for >= longest_pause
+  quiet_for >= if state is :writing { longest_pause } else { check_interval }
 }
 
 pub type Lookout {
   path: Path,
   changes: FileWatch,
-  pub readonly state: FileState,
+  state: FileState,
   last_change: MonotonicTime,
+  // Until then, it's too soon to ask whether a save has ended without a close.
+  ask_from: MonotonicTime,
 }
 
 // Whatever happened before the watch began wasn't seen.
 pub fn Lookout.new(path: Path) -> Lookout {
-  Lookout { path, changes: FileWatch(path), state: :unsure, last_change: Clock.monotonic() }
+  changes = FileWatch(path)
+  now = Clock.monotonic()
+  Lookout { path, changes, state: :unsure, last_change: now, ask_from: now }
 }
 
 pub type News =
@@ -58,20 +62,41 @@ pub fn Lookout.wait(edit self, patience: Duration) -> News {
   // A file that the path has left may never be quiet.
   if @changes.was_left_by(@path) or kinds.has(:watch_ended) { return :left }
 
-  for kind in kinds { @state = after_change(@state, kind) }
   @last_change = Clock.monotonic()
+  for kind in kinds {
+    // A write with no writer may be a truncation by name, so there's a second for the rest to come.
+    // More changes never put that off, or a script that keeps saving could do so for good.
+    if kind is not :written {
+      @ask_from = @last_change
+    } else if @state is :handled {
+      @ask_from = @last_change + check_interval
+    }
+
+    @state = after_change(@state, kind)
+  }
+
   if kinds.has(:written) { :written } else { :changed }
 }
 
-pub fn Lookout.look_for_end(edit self) {
-  quiet_for = Clock.monotonic() - @last_change
-  if has_ended_without_close(@state, text_file.has_writer(@path), quiet_for) { @state = :saved }
+pub fn Lookout.is_mid_save(self) -> Bool { @state is :writing | :unsure }
+
+pub fn Lookout.quiet_for(self) -> Duration { Clock.monotonic() - @last_change }
+
+// Whether there's a save to read.
+pub fn Lookout.has_save_ended(edit self) -> Bool {
+  if @is_mid_save() and Clock.monotonic() >= @ask_from {
+    if has_ended_without_close(@state, text_file.has_writer(@path), @quiet_for()) {
+      @state = :saved
+    }
+  }
+
+  @state is :saved
 }
 
 pub fn Lookout.note_confirmed(edit self) { @state = :handled }
 
 // The close that was reported may have been another program's, and not the end of the save.
 pub fn Lookout.note_unconfirmed(edit self) {
-  // A writer still counts for a moment after its close is reported, so it may be gone by now.
-  @state = if text_file.has_writer(@path) == false { :saved } else { :unsure }
+  @state = :unsure
+  @last_change = Clock.monotonic()
 }
