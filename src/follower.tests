@@ -1,7 +1,7 @@
 import clock { FakeRandom }
 import file_details
 import system { Disks, FakeDisk, FakeLog }
-import unix { ChangeKind, FakeWatch }
+import unix { Change, ChangeKind, FakeWatch, Watch, Watcher }
 import ./composer { Composer }
 import ./glyph_file { Alphabet }
 import ./glyphs
@@ -135,6 +135,11 @@ fn hide_writers() {
   file_details.chown(file, 1001, none)
   Fs.user = 1000
   expect text_file.has_writer(file) is none
+}
+
+// The same for files that are yet to be made.
+fn hide_all_writers() {
+  for _ in 0..3000 { FileInfo.has_writer_in.answer_next(:unknown) }
 }
 
 test "if Linux won't say who's writing, a save that was seen to begin may pause for a minute" {
@@ -372,6 +377,50 @@ test "however the text is changed, it's sent within seconds, whatever goes on be
 
     expect were_sent([text])
   })
+}
+
+// Loses what a folder's watch has to say, or only claims to, as a full queue does.
+type OverflowingWatch { loses_all: Bool }
+
+OverflowingWatch is Watch {
+  fn open(self) -> Watch.open { Watch.open() }
+  fn add(self, w: Watcher, path: Path) -> Watch.add { Watch.add(w, path) }
+  fn add_tree(self, w: Watcher, path: Path) -> Watch.add_tree { Watch.add_tree(w, path) }
+  fn remove(self, w: Watcher, id: Int) -> Watch.remove { Watch.remove(w, id) }
+  fn close(self, w: Watcher) { Watch.close(w) }
+
+  fn read(self, w: Watcher) -> Watch.read {
+    outcome = Watch.read(w)
+    :ok(batch) = outcome else return outcome
+    if batch.all(change => change.name.is_empty()) { return outcome }
+    lost = [Change { id: -1, kind: :events_lost }]
+    :ok(if @loses_all { lost } else { batch + lost })
+  }
+}
+
+test "however much the folder's watch loses, a save is sent in 3 s, whole and with nothing said" {
+  (way, halfway, is_hidden) =
+    (each(Way.all), each(Pause.instant, :settled, :long), each(false, true))
+  (interval, loses_all) = (each(15ms, 700ms), each(false, true))
+
+  // README.md's limits: these can't be told from a finished save if Linux won't say who's writing.
+  if is_hidden and way is :touched_halfway | :renamed_halfway { return }
+  if is_hidden and way is :removed_first and halfway is :long and loses_all { return }
+
+  if is_hidden { hide_all_writers() }
+  tasks.cancel_when(
+    () => with Watch = OverflowingWatch { loses_all } {
+      following(
+        () => for number in 1..=2 {
+          make_save(number, Edit { way, halfway, afterward: :long })
+          expect were_sent(["134", "234"][..number]) and Log.lines.is_empty()
+        }
+      )
+    },
+    () => while tasks.sleep(interval) is :woke { Watch.after(0s, :written, "shop/other") },
+  )
+
+  expect (text_file.has_writer(file) is none) == is_hidden
 }
 
 type Method =
