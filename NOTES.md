@@ -17,7 +17,7 @@ None.
 11. With `--finish-scroll`, no edit cuts a scrolling text short: until its pass ends, the frames are what they'd have been with no save.
 12. When a pass ends, the sign shows the latest text that's ready, and never an earlier one.
 13. Nothing that's saved in either file ends a running sign.
-14. A finished save reaches the sign, however it was made and however often.
+14. A finished save reaches the sign, however it was made, however often, and whatever happens to other files.
 
 README.md has the limits of these rules.
 

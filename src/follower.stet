@@ -71,12 +71,21 @@ fn Follower.watch(edit self) {
       and after Draft.read(_) returned _ { file_watch.TreeWatch.next_skipping called }
   }
 
-  // Nor is a report about the file ever passed over: the file is read again first.
+  // Nor is a report about the file ever passed over: the file is read again first. Its own watch
+  // makes up for what the folder's has lost.
   claim before Draft.confirm(_) {
     after file_watch.TreeWatch.next_skipping(_, _) returned some(batch) {
       Draft.read called
-        or batch.all(change => change.name.is_empty() and change.kind is :metadata_changed)
+        or batch.all(
+          change => change.kind is :events_lost
+            or (change.name.is_empty() and change.kind is :metadata_changed)
+        )
     }
+  }
+
+  claim before Draft.confirm(_) {
+    after Draft.read(_) returned _ { watch.next_of_file called }
+      and after watch.next_of_file(_) returned :ok(batch) { Draft.read called or batch.is_empty() }
   }
 
   var watching = Lookout(@path), last_read: io.Stat? = none

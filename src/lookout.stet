@@ -60,7 +60,7 @@ pub fn Lookout.wait(edit self, patience: Duration) -> News {
   kinds = tasks.limit_waits(patience, () => @changes.next()) else return :quiet
 
   // A file that the path has left may never be quiet.
-  if @changes.was_left_by(@path) or kinds.has(:watch_ended) { return :left }
+  if @changes.was_left() or kinds.has(:watch_ended) { return :left }
 
   @last_change = Clock.monotonic()
   for kind in kinds {
