@@ -32,6 +32,10 @@ class Shop:
     def sign(self):
         return Sign(self.files[0], 4, "--rate", "60", *self.files[1:])
 
+    def preview(self):
+        return subprocess.run([os.environ["PROGRAM"], *self.files, "--digits", "4", "--preview"],
+                              capture_output=True, timeout=10)
+
     def save(self, way, number):
         """Runs a shell command, in which $i is the number and $text is what to save."""
         variables = {**os.environ, "i": str(number), "text": f"{self.prefix}{number}"}
@@ -55,4 +59,4 @@ class Shop:
 
 def side_by_side(check, cases):
     with ThreadPoolExecutor(len(cases)) as pool:
-        list(pool.map(lambda case: check(*case), cases))
+        return list(pool.map(lambda case: check(*case), cases))
