@@ -132,14 +132,14 @@ test "a writer that still counts just after its close doesn't delay the text for
 
 // Linux only says who's writing to the file's owner and root.
 fn hide_writers() {
-  file_details.chown(file, 1001, none)
-  Fs.user = 1000
+  give_away(file)
   expect text_file.has_writer(file) is none
 }
 
-// The same for files that are yet to be made.
-fn hide_all_writers() {
-  for _ in 0..3000 { FileInfo.has_writer_in.answer_next(:unknown) }
+fn give_away(path: Path) {
+  Fs.user = 0
+  file_details.chown(path, 1001, none)
+  Fs.user = 1000
 }
 
 test "if Linux won't say who's writing, a save that was seen to begin may pause for a minute" {
@@ -288,7 +288,9 @@ type Saves = List<Edit> where it.size <= 6
 fn make_save(number: Int, save: Edit) {
   if save.way is :removed_first { io.remove(file) }
   target: Path = if save.way is :renamed_when_done | :renamed_halfway { "shop/draft" } else { file }
+  is_new = not io.exists(target)
   saving = io.open_to_write(target)
+  if is_new and Fs.user != 0 { give_away(target) }  // Its writers stay hidden.
   saving.resize(0)
   saving.add("{number}")
   if save.way is :touched_halfway { io.open_to_write(file).close() }
@@ -407,7 +409,7 @@ test "however much the folder's watch loses, a save is sent in 3 s, whole and wi
   if is_hidden and way is :touched_halfway | :renamed_halfway { return }
   if is_hidden and way is :removed_first and halfway is :long and loses_all { return }
 
-  if is_hidden { hide_all_writers() }
+  if is_hidden { hide_writers() }
   tasks.cancel_when(
     () => with Watch = OverflowingWatch { loses_all } {
       following(
@@ -1254,4 +1256,84 @@ test "a file that's too large is reported once, and the next save is only shown 
       following_again,
     ]
   })
+}
+
+// Returns the text that the program starts with while the story goes on, and how long that took.
+fn start_during(delay: Duration, story: concurrent fn() fails io.Error) -> (Text?, Duration) {
+  tasks.cancel_when(
+    () => {
+      wait(delay)
+      began = Clock.monotonic()
+      (text_file.read_when_saved(file, :message)?.text, Clock.monotonic() - began)
+    },
+    () => {
+      story() catch e {
+        if not tasks.is_canceled() { panic("{e}") }
+      }
+
+      wait(10s)
+    },
+  )
+}
+
+test "however a script keeps saving, the sign starts in time, and with a whole text" {
+  if each(true, false) { hide_writers() }
+  (way, period) = (each(Way.in_place, :renamed_when_done), each(Period.all).time)
+  (halfway, is_counting) = (each(Pause.instant, :settled), each(true, false))
+  (text, time) = start_during(
+    period * each(0..8) / 8 + 1ms,
+    () => for round in 0..80 {
+      make_save(if is_counting { 10 + round } else { 10 }, Edit {
+        way,
+        halfway,
+        afterward: :instant,
+      })
+
+      wait(period - halfway.time)
+    },
+  )
+
+  expect text is some(whole) and whole.size == 4 and whole.ends_with("34")
+
+  // The two files are read in turn, and have three seconds between them.
+  expect time < if halfway is :instant { 1500ms } else { 3s }
+}
+
+type Interruption = nothing | touched_once | touched_often | mode_set
+
+test "if Linux won't say who's writing, nothing cuts short a save that's under way at the start" {
+  hide_writers()
+  (interruption, pause, at) = (each(Interruption.all), each(300ms, 900ms), each(0..6))
+  (text, _) = start_during(1ms, () => {
+    saving = begin_save(file)
+    for round in 0..6 {
+      wait(pause / 3)
+      if interruption is :touched_often or (interruption is :touched_once and round == at) {
+        io.open_to_write(file).close()
+        wait(pause / 3)
+        io.open_to_write(file).close()
+      } else {
+        if interruption is :mode_set { file_details.chmod(file, 0x1b6) }
+        wait(pause / 3)
+      }
+
+      wait(pause / 3)
+      saving.add("-")
+    }
+
+    end_save(saving)
+  })
+
+  expect text == "12------34"
+}
+
+test "if Linux won't say who's writing, no save in the start's first second is half shown" {
+  hide_writers()
+  (way, begins) = (each(Way.all), each(10ms, 500ms))
+  (text, _) = start_during(0s, () => {
+    wait(begins)
+    make_save(12, Edit { way, halfway: :settled, afterward: :instant })
+  })
+
+  expect text == "1234"
 }
