@@ -144,3 +144,9 @@ test "the wait for a save ends when the program is interrupted" {
   expect tasks.limit_waits(each(10ms, 50ms, 1m), () => read_when_saved(file, :message)) is none
   saving.close()
 }
+
+// Two saves within a tick of the disk's clock can leave the file with the same size and time.
+test "a save that begins and ends around the first read isn't half shown" {
+  Fs.read.answer_next(:ok("1".bytes))
+  expect read_when_saved(file, :message)?.text == "12"
+}
