@@ -134,14 +134,13 @@ pub fn read_when_saved(path: Path, role: Role) -> Save? {
 
   var has_logged = false
   while not tasks.is_canceled() {
-    save = Draft.read(path, role).confirm_unwatched() catch io.Error {
-      reason: :changed | :canceled,
-      ..,
-    } {
-      none
-    }
+    {
+      // A save may also have begun and ended around the read, which only a watch would report.
+      if Draft.read(path, role).confirm_unwatched() is some(save) {
+        if Draft.read(path, role).holds(save.text) { return save }
+      }
+    } catch io.Error { reason: :changed | :canceled, .. } {}
 
-    if save is not none { return save }
     if tasks.sleep(retry_interval) is :woke and not has_logged {
       Log.line("refresher: waiting for a save of the {role.title} to finish")
       has_logged = true
