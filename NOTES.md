@@ -41,6 +41,7 @@ README.md has the limits of these rules.
 - An empty message file blanks the sign, and an empty glyph file drops every definition, once it has been left alone for a second.
 - A change that comes with no close, such as a link that's pointed somewhere else, is noticed within a second, and counts once nobody has the file open for writing. A truncation by name waits a second first, in case more follows.
 - The file has to be readable at the start. If a save is under way then, the program says so once, and doesn't open the device until the save has ended. If the file goes missing or can't be read later, the sign keeps its text or its glyphs, and the program says so once and keeps trying.
+- If Linux won't say who's writing, the start takes a second for each file. A save that the watch sees end in that time counts at the end of it, but not one that only adds to the text, or a first one that paused, since its close may be another program's.
 - At the start, the glyph file is read first. If it's saved again while the program waits for the message file, that counts as a later edit.
 - If a watch can't be set up, or fails, for any reason, the program says so once and reads the file every second. While a change is waiting, it looks ten times a second. A file that's missing is given a second to come back before that's reported.
 - The program keeps trying for a watch, and says nothing when it gets one, or loses it again.

@@ -6,6 +6,7 @@ import ./composer { Composer }
 import ./glyph_file { Alphabet }
 import ./glyphs
 import ./inbox { Inbox }
+import ./startup
 
 const file: Path = "shop/message"
 
@@ -1264,7 +1265,7 @@ fn start_during(delay: Duration, story: concurrent fn() fails io.Error) -> (Text
     () => {
       wait(delay)
       began = Clock.monotonic()
-      (text_file.read_when_saved(file, :message)?.text, Clock.monotonic() - began)
+      (startup.first_save(file, :message)?.text, Clock.monotonic() - began)
     },
     () => {
       story() catch e {
@@ -1277,6 +1278,7 @@ fn start_during(delay: Duration, story: concurrent fn() fails io.Error) -> (Text
 }
 
 test "however a script keeps saving, the sign starts in time, and with a whole text" {
+  overwrite("0034")
   if each(true, false) { hide_writers() }
   (way, period) = (each(Way.in_place, :renamed_when_done), each(Period.all).time)
   (halfway, is_counting) = (each(Pause.instant, :settled), each(true, false))
@@ -1301,10 +1303,12 @@ test "however a script keeps saving, the sign starts in time, and with a whole t
 
 type Interruption = nothing | touched_once | touched_often | mode_set
 
-test "if Linux won't say who's writing, nothing cuts short a save that's under way at the start" {
+test "if Linux won't say who's writing, nothing cuts short a slow save during the start" {
   hide_writers()
   (interruption, pause, at) = (each(Interruption.all), each(300ms, 900ms), each(0..6))
-  (text, _) = start_during(1ms, () => {
+  (start_delay, save_delay) = each((50ms, 0s), (0s, 0s), (0s, 50ms), (0s, 900ms))
+  (text, _) = start_during(start_delay, () => {
+    wait(save_delay)
     saving = begin_save(file)
     for round in 0..6 {
       wait(pause / 3)

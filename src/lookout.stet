@@ -82,7 +82,9 @@ pub fn Lookout.is_mid_save(self) -> Bool { @state is :writing | :unsure }
 
 pub fn Lookout.quiet_for(self) -> Duration { Clock.monotonic() - @last_change }
 
-// Whether there's a save to read.
+pub fn Lookout.has_seen_end(self) -> Bool { @state is :saved }
+
+// Whether there's a save to read, which may be one that ended without a close.
 pub fn Lookout.has_save_ended(edit self) -> Bool {
   if @is_mid_save() and Clock.monotonic() >= @ask_from {
     if has_ended_without_close(@state, text_file.has_writer(@path), @quiet_for()) {
@@ -90,7 +92,7 @@ pub fn Lookout.has_save_ended(edit self) -> Bool {
     }
   }
 
-  @state is :saved
+  @has_seen_end()
 }
 
 pub fn Lookout.note_confirmed(edit self) { @state = :handled }

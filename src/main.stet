@@ -20,6 +20,7 @@ import ./protocol { SerialBoard }
 import ./serial_line { Baud, Line, SerialLine }
 import ./sign
 import ./scan
+import ./startup
 import ./status
 import ./stopping
 import ./text_file { Save }
@@ -99,13 +100,13 @@ data Start { message: Save, glyph_save: Save?, alphabet: Alphabet }
 fn read_files(options: Options) -> Start? {
   // The first text and the first definitions, too, are ones that have been completely saved.
   claim if succeeds and result is some(start) {
-    last text_file.read_when_saved(options.message.path(), :message) returned some(save)
+    last startup.first_save(options.message.path(), :message) returned some(save)
       and start.message == save
   }
 
   claim if succeeds and result is some(start) {
     if options.glyphs is some(file) {
-      any text_file.read_when_saved(path, role) returned some(save) {
+      any startup.first_save(path, role) returned some(save) {
         path == file.path()
           and role is :glyphs
           and start.glyph_save == save
@@ -123,7 +124,7 @@ fn read_files(options: Options) -> Start? {
   typeface: Font = if options.segments == 7 { :seven } else { :fourteen }
   var alphabet = Alphabet(typeface), glyph_save: Save? = none
   if options.glyphs is some(file) {
-    save = try text_file.read_when_saved(file.path(), :glyphs)
+    save = try startup.first_save(file.path(), :glyphs)
     alphabet = Alphabet.parse(typeface, save.text) catch wrong {
       fail error.other(wrong.report(file.path()))
     }
@@ -131,7 +132,7 @@ fn read_files(options: Options) -> Start? {
     glyph_save = save
   }
 
-  message = try text_file.read_when_saved(options.message.path(), :message)
+  message = try startup.first_save(options.message.path(), :message)
   Start { message, glyph_save, alphabet }
 }
 

@@ -78,6 +78,17 @@ pub fn Draft.read(path: Path, role: Role) -> Draft {
 
 pub fn Draft.holds(self, text: Str) -> Bool { @text == text }
 
+pub fn Draft.is_same_file(self, other: Draft) -> Bool {
+  @stat is some(mine) and other.stat is some(theirs) and mine.is_same_file(theirs)
+}
+
+// Whether this may only be more of the save that `former` was read from.
+pub fn Draft.extends(self, former: Draft) -> Bool {
+  @is_same_file(former)
+    and (@stat?.size else 0) > (former.stat?.size else 0)
+    and @text.starts_with(former.text)
+}
+
 // How long to wait before confirming the draft.
 pub fn Draft.patience(self) -> Duration {
   if @text.is_empty() { long_settle_time } else { settle_time }

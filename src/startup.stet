@@ -1,0 +1,85 @@
+// Gets the save of a file that the sign or the preview starts with.
+import tasks
+import ./lookout { Lookout, check_interval }
+import ./text_file { Draft, Role, Save }
+
+// A save that takes this long wasn't written in one go.
+const shortest_pause = 50ms
+
+// Returns a whole save, or none if the task is canceled first. If Linux won't say who's writing,
+// read_when_saved needs a quiet second, which a script may never leave, so a watch looks beside it.
+pub fn first_save(path: Path, role: Role) -> Save? {
+  claim if succeeds and result is some(save) {
+    any text_file.read_when_saved(from, read_as) returned some(found) {
+      from == path and read_as == role and found == save
+    }
+      or any watch_for_save(from, read_as) returned some(found) {
+        from == path and read_as == role and found == save
+      }
+  }
+
+  var watched: Save? = none
+  rested = tasks.cancel_when_with(
+    edit watched,
+    () => text_file.read_when_saved(path, role),
+    (edit found) => loop {
+      // Trouble with the file is for read_when_saved to report, and the follower reports the rest.
+      found = watch_for_save(path, role) catch _ { none }
+      if found is not none or tasks.sleep(text_file.retry_interval) is not :woke { return }
+    },
+  )
+
+  rested else watched
+}
+
+// Returns a save that the watch has seen end, or none if it's time to begin again.
+fn watch_for_save(path: Path, role: Role) -> Save? {
+  claim before Draft.read(from, read_as) { from == path and read_as == role }
+  claim if succeeds and result is some(save) {
+    last Draft.confirm(_) returned some(confirmed) and confirmed == save
+  }
+
+  // A draft is only confirmed if the watch has reported nothing in 20 ms or more since it was read.
+  claim before Draft.confirm(draft) {
+    last Draft.read(_) returned latest
+      and identical(latest, draft)
+      and after Draft.read(_) returned _ { Lookout.wait called }
+      and last Lookout.wait(_, patience) returned :quiet
+      and patience >= 20ms
+  }
+
+  if text_file.has_writer(path) is not none { return none }
+  var watching = Lookout(path), draft = Draft.read(path, role)
+  began = Clock.monotonic()
+
+  // A close may be another program's, in the middle of a save. A running sign has to risk that, but
+  // here it's only trusted after the first second, and if it looks like a script's: the text is a
+  // new one, and it was either written in one go or follows another save.
+  var is_trusted = false, follows_save = false, first_write: MonotonicTime? = none
+  while not tasks.is_canceled() {
+    is_saved = watching.has_seen_end()
+    var patience = check_interval
+    if is_saved {
+      former = replace(edit draft, Draft.read(path, role))
+      now = Clock.monotonic()
+      if first_write is not none or not draft.is_same_file(former) {
+        has_paused = now - (first_write.take() else now) >= shortest_pause
+        is_trusted = not draft.extends(former) and (follows_save or not has_paused)
+        follows_save = true
+      }
+
+      if is_trusted {
+        patience = max(draft.patience(), began + check_interval - now)
+      }
+    }
+
+    match watching.wait(patience) {
+      :left => return none
+      :written => first_write = first_write else Clock.monotonic()
+      :changed => {}
+      :quiet => if is_saved and not tasks.is_canceled() { return draft.confirm() }
+    }
+  }
+
+  none
+}
