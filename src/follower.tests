@@ -718,7 +718,7 @@ fn act(action: Action, text: Str, edit held: io.File?) -> Bool {
       held = write_and_keep_open(target, text)
       point_at(target)
     }
-    :written_unreported => Fs.files[io.real_path(file).trim_prefix("/here/")] = text.bytes
+    :written_unreported => Fs.files[real_name()] = text.bytes
     :removed => io.remove(file)
     :watches_refused => refuse_watches()
     :watches_allowed => Fs.max_watches = none

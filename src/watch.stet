@@ -78,12 +78,10 @@ pub fn FileWatch.next(edit self) -> List<ChangeKind>? {
       .filter(change => change.id == @own_id or change.kind is :events_lost)
       .map(change => change.kind)
 
-    // A file that loses its name is moved, or its count of links changes, so it says so itself.
+    // Any report may be of a file that has lost its name. With no watch of its own, a loss matters.
     former_id = @own_id
-    if former_id is none or not (kept + own).all(is_write_or_close) {
-      if @watch_file() is some(reason) and has_lost and reason is not :missing | :denied {
-        fail NoWatch { cause: io.error(@path, reason) }
-      }
+    if @watch_file() is some(reason) and has_lost and reason is not :missing | :denied {
+      fail NoWatch { cause: io.error(@path, reason) }
     }
 
     // Only the folder's watch can say how a new file got there, and it may be behind.
@@ -97,12 +95,10 @@ pub fn FileWatch.next(edit self) -> List<ChangeKind>? {
     // Only the folder's watch can end this one.
     news = kept.filter(kind => not @has_taken_over or kind is :watch_ended)
       + own.filter(kind => kind is not :watch_ended)
-    if own.any(is_write_or_close) { @has_taken_over = true }
+    if own.has(:written) or own.has(:closed_after_write) { @has_taken_over = true }
     return news
   }
 }
-
-fn is_write_or_close(kind: ChangeKind) -> Bool { kind is :written | :closed_after_write }
 
 // Returns what the folder's watch and the file's have reported, or none if neither has.
 fn FileWatch.next_reports(edit self) -> (List<Change>, List<Change>)? {
