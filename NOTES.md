@@ -1,7 +1,7 @@
 # Notes
 
 ## Open questions about the spec
-None.
+- If Linux won't say who's writing, should the sign start while a script keeps appending to the file, as by `>>` every half second? That looks just like one slow save that another program keeps closing, and no half-saved file may be let through that was kept off before. So the start waits until the file has rested for a second.
 
 ## Rules that must always hold
 1. No digit ever flashes another digit's segments: every anode enable comes after a segment latch that was made while all anodes were off.

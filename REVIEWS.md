@@ -1,4 +1,5 @@
 # Reviews
+Bugs 1, 2 and 4 to 7 have been fixed since, and the limit on a file's size leaves bug 3 no file to happen with.
 
 ## 2027-01-07, of adae91c
 Everything below was seen in the built program, against the simulated board in test/, with `--digits 4`.
