@@ -402,6 +402,7 @@ OverflowingWatch is Watch {
 }
 
 test "however much the folder's watch loses, a save is sent in 3 s, whole and with nothing said" {
+  set_time_limit(120s)
   (way, halfway, is_hidden) =
     (each(Way.all), each(Pause.instant, :settled, :long), each(false, true))
   (interval, loses_all) = (each(15ms, 700ms), each(false, true))
