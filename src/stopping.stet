@@ -25,22 +25,38 @@ pub inline fn without_cleanup<R: Owned, E>(work: fn() -> R fails E) -> R {
 // Runs work that's canceled by the first stop signal, and then ends the program by that signal.
 // until_signal won't do, since it lets a second SIGINT kill the program.
 pub fn with_cleanup<E: Shown>(work: fn() fails E) {
-  sockets.receive_signals(heeded_signals(), signals => {
-    var received: SignalKind? = none
-    tasks.cancel_when_with(edit received, work, (edit first) => {
-      first = signals.next()
-      signal = first else return
-      begin_ending(signal)
-      tasks.cancel_siblings()
-      if tasks.sleep(grace) is :woke { end_by(signal) }
-    }) catch e {
-      if received is none { fail e }
-      Log.line("refresher: {e}")
-    }
+  // The program ends inside these queues, so that later signals have nowhere else to go. But the
+  // inner one could catch the SIGQUIT that the program ends itself with, so then it's left first.
+  heeded = heeded_signals()
+  sockets.receive_signals(heeded.filter(signal => signal is not :quit), outer => {
+    received = sockets.receive_signals(heeded, signals => {
+      // One may have come before the inner queue was there.
+      signal = try (outer.next(wait: 0s) else until_first(signals, work))
+      if signal is not :quit { end_by(signal) }
+      some(signal)
+    })
 
-    // The program ends in here, where later signals still only go into the queue.
     if received is some(signal) { end_by(signal) }
   })
+}
+
+// Returns the first signal, if one came before the work had ended.
+fn until_first<E: Shown>(signals: sockets.SignalQueue, work: fn() fails E) -> SignalKind? {
+  var received: SignalKind? = none
+  tasks.cancel_when_with(edit received, work, (edit first) => {
+    first = signals.next()
+    signal = first else return
+    begin_ending(signal)
+    tasks.cancel_siblings()
+
+    // The runtime keeps the time for the others.
+    if signal is :xcpu and tasks.sleep(grace) is :woke { end_by(signal) }
+  }) catch e {
+    if received is none { fail e }
+    Log.line("refresher: {e}")
+  }
+
+  received
 }
 
 // Leaves out any that the program was started to ignore, as by a script's &. A queue wouldn't.
