@@ -6,7 +6,6 @@ import cli
 import cores
 import error
 import io
-import sockets
 import ./board { Board }
 import ./composer { Composer }
 import ./follower
@@ -284,9 +283,7 @@ fn main() -> u8 {
   device =
     options.device?.path() else return cli.report(cli.invalid("refresher", "--device is needed"))
 
-  sockets.receive_signals(stopping.ignored_signals, _ => show(options, device)) catch e {
-    return io.report(1, "refresher: {e}")
-  }
-
+  stopping.ignore_other_signals()
+  show(options, device) catch e { return io.report(1, "refresher: {e}") }
   0
 }

@@ -3,41 +3,51 @@ import sockets
 import tasks
 import unix { SignalKind }
 
-// These turn the sign off and end the program. The rest are ignored where they can be, because a
-// scan that's killed or suspended leaves one digit on.
+// These turn the sign off and end the program.
 const stop_signals: List<SignalKind> = [:int, :term, :hup, :quit, :xcpu]
-
-pub const ignored_signals =
-  SignalKind.all.filter(signal => signal.can_be_received and not stop_signals.has(signal))
 
 // How long the work gets to end after a stop signal. It only needs that if the log or the disk is
 // blocked.
 const grace = 5s
 
+// Ignores the rest from now on where it can, because a scan that's killed or suspended leaves one
+// digit on.
+pub fn ignore_other_signals() {
+  _ = Signals.open_queue(
+    SignalKind.all.filter(signal => signal.can_be_received and not stop_signals.has(signal))
+  )
+}
+
 // Runs work that leaves nothing to clean up, so a stop signal can just end the program. Two are
 // caught, since SIGQUIT would have the runtime list its tasks, and SIGXCPU has its own exit code.
-pub inline fn without_cleanup<R: Owned, E>(work: fn() -> R fails E) -> R {
+// If this returns none, main has to return.
+pub inline fn without_cleanup<R: Owned, E>(work: fn() -> R? fails E) -> R? {
   (outcome, received) = sockets.until_signal([:quit, :xcpu], grace, work)
-  if received is some(signal) { end_by(signal) }
-  outcome
+  signal = received else return outcome
+  end_by(signal)
+  none
 }
 
 // Runs work that's canceled by the first stop signal, and then ends the program by that signal.
-// until_signal won't do, since it lets a second SIGINT kill the program.
+// until_signal won't do, since it lets a second SIGINT kill the program. If this returns, main has
+// to return too.
 pub fn with_cleanup<E: Shown>(work: fn() fails E) {
-  // The program ends inside these queues, so that later signals have nowhere else to go. But the
-  // inner one could catch the SIGQUIT that the program ends itself with, so then it's left first.
-  heeded = heeded_signals()
-  sockets.receive_signals(heeded.filter(signal => signal is not :quit), outer => {
-    received = sockets.receive_signals(heeded, signals => {
-      // One may have come before the inner queue was there.
-      signal = try (outer.next(wait: 0s) else until_first(signals, work))
-      if signal is not :quit { end_by(signal) }
-      some(signal)
-    })
+  heeded = heeded_signals() else return
 
-    if received is some(signal) { end_by(signal) }
-  })
+  // Later signals always have a queue to go to, since this one stays open to the end. It leaves out
+  // SIGQUIT, or it could catch the one that the program ends itself with.
+  lasting = Signals.open_queue(heeded.filter(signal => signal is not :quit))
+    else panic("only main's task calls this")
+
+  sockets.receive_signals(heeded, signals => {
+    // One may have come before the inner queue was there.
+    if Signals.received(lasting, 0) is :ok(early) { return end_by(early) }
+    if until_first(signals, work) is some(signal) { end_by(signal) }
+  }) catch e {
+    // No signal has come, and one should still end the program if reporting this is blocked.
+    _ = Signals.release(lasting, false)
+    fail e
+  }
 }
 
 // Returns the first signal, if one came before the work had ended.
@@ -60,10 +70,12 @@ fn until_first<E: Shown>(signals: sockets.SignalQueue, work: fn() fails E) -> Si
 }
 
 // Leaves out any that the program was started to ignore, as by a script's &. A queue wouldn't.
-fn heeded_signals() -> List<SignalKind> {
+// Returns none if one has come meanwhile.
+fn heeded_signals() -> List<SignalKind>? {
   :held(level, heeded) = Signals.catch(stop_signals, false, grace.ms()) else return stop_signals
-  if Signals.release(level, false) is some(signal) { end_by(signal) }
-  heeded
+  signal = Signals.release(level, false) else return heeded
+  end_by(signal)
+  none
 }
 
 // Has the runtime end the program by the signal within five seconds, even if this core is blocked.
@@ -73,7 +85,9 @@ fn begin_ending(signal: SignalKind) {
   if signal is not :xcpu { Signals.exit_with_signal(signal) }
 }
 
-fn end_by(signal: SignalKind) -> never {
+// Ends the program now, or for SIGQUIT when main returns, since quitting by that one sometimes has
+// the runtime list its tasks.
+fn end_by(signal: SignalKind) {
   begin_ending(signal)
-  tasks.quit(signal.exit_code())
+  if signal is not :quit { tasks.quit(signal.exit_code()) }
 }

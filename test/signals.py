@@ -17,6 +17,13 @@ STOPS = named("INT TERM HUP QUIT XCPU")
 
 resource.setrlimit(resource.RLIMIT_CORE, (0, 0))
 write("message", "1111")
+
+# Ending by SIGQUIT races with the runtime's own handling of it, so that's tried many times.
+for _ in range(50):
+    with Sign("message", 4) as sign:
+        sign.wait_until(lambda: sign.frames)
+        assert sign.stop(signal.SIGQUIT) == ""
+
 for number in sorted(signal.valid_signals() - UNCATCHABLE):
     with Sign("message", 4) as sign:
         sign.wait_until(lambda: sign.frames)
