@@ -1342,3 +1342,13 @@ test "if Linux won't say who's writing, no save in the start's first second is h
 
   expect text == "1234"
 }
+
+test "a file that goes missing for a moment just as its save is confirmed isn't reported" {
+  following(() => {
+    overwrite("NEW")
+    wait(10ms)
+    Disk.real_path.answer_next(:failed(:missing))
+    wait(50ms)
+    expect were_sent(["NEW"]) and Log.lines.is_empty()
+  })
+}
