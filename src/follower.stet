@@ -115,7 +115,8 @@ fn Follower.watch(edit self) {
         // The watch missed a change, as it does when a link is pointed somewhere else.
         return
       } else if take draft is some(settled) {
-        if settled.confirm() is some(save) {
+        confirmed = settled.confirm() catch io.Error { reason: :missing, .. } { none }
+        if confirmed is some(save) {
           @publish(save)
           watching.note_confirmed()
         } else {
