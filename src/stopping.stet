@@ -24,6 +24,9 @@ pub fn ignore_other_signals() {
 pub inline fn without_cleanup<R: Owned, E>(work: fn() -> R? fails E) -> R? {
   (outcome, received) = sockets.until_signal([:quit, :xcpu], grace, work)
   signal = received else return outcome
+
+  // Ending by SIGQUIT can take a tenth of a second, which leaves time for another.
+  _ = queue_all_but_quit(stop_signals)
   end_by(signal)
   none
 }
@@ -34,11 +37,8 @@ pub inline fn without_cleanup<R: Owned, E>(work: fn() -> R? fails E) -> R? {
 pub fn with_cleanup<E: Shown>(work: fn() fails E) {
   heeded = heeded_signals() else return
 
-  // Later signals always have a queue to go to, since this one stays open to the end. It leaves out
-  // SIGQUIT, or it could catch the one that the program ends itself with.
-  lasting = Signals.open_queue(heeded.filter(signal => signal is not :quit))
-    else panic("only main's task calls this")
-
+  // Later signals always have a queue to go to, since this one stays open to the end.
+  lasting = queue_all_but_quit(heeded)
   sockets.receive_signals(heeded, signals => {
     // One may have come before the inner queue was there.
     if Signals.received(lasting, 0) is :ok(early) { return end_by(early) }
@@ -48,6 +48,12 @@ pub fn with_cleanup<E: Shown>(work: fn() fails E) {
     _ = Signals.release(lasting, false)
     fail e
   }
+}
+
+// A queue for SIGQUIT could catch the one that the program ends itself with.
+fn queue_all_but_quit(signals: [SignalKind]) -> Int {
+  Signals.open_queue(signals.filter(signal => signal is not :quit))
+    else panic("only main's task calls this")
 }
 
 // Returns the first signal, if one came before the work had ended.
