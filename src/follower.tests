@@ -1352,3 +1352,19 @@ test "a file that goes missing for a moment just as its save is confirmed isn't 
     expect were_sent(["NEW"]) and Log.lines.is_empty()
   })
 }
+
+test "a save that overtakes the one being confirmed doesn't cost the start another second" {
+  hide_writers()
+  (text, time) = start_during(0s, () => {
+    wait(500ms)
+    make_save(12, Edit { way: :renamed_when_done, halfway: :instant, afterward: :instant })
+
+    // The next save is there before it's reported.
+    wait(490ms)
+    Fs.files["shop/message"] = "56789".bytes
+    wait(50ms)
+    Watch.after(0s, :moved_here, "shop/message")
+  })
+
+  expect text == "56789" and time < 1100ms
+}
