@@ -77,7 +77,10 @@ fn watch_for_save(path: Path, role: Role) -> Save? {
       :left => return none
       :written => first_write = first_write else Clock.monotonic()
       :changed => {}
-      :quiet => if is_saved and not tasks.is_canceled() { return draft.confirm() }
+      :quiet => if is_saved and not tasks.is_canceled() {
+        if (copy draft).confirm() is some(save) { return save }
+        watching.note_unconfirmed()
+      }
     }
   }
 
