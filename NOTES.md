@@ -1,8 +1,5 @@
 # Notes
 
-## Open questions about the spec
-- If Linux won't say who's writing, should the sign start while a script keeps appending to the file, as by `>>` every half second? That looks just like one slow save that another program keeps closing, and no half-saved file may be let through that was kept off before. So the start waits until the file has rested for a second.
-
 ## Rules that must always hold
 1. No digit ever flashes another digit's segments: every anode enable comes after a segment latch that was made while all anodes were off.
 2. No digit is skipped or brighter than the rest: a frame enables every digit exactly once, in scan order, and all have equal slots.
@@ -10,14 +7,11 @@
 4. No character vanishes: one that has no glyph shows as the placeholder, and never as a blank, and no glyph file can change that. Every spelling lights a segment or a point.
 5. An edit never makes the sign glitch: a frame comes from one whole message and one whole, good glyph file, and never from a mixture or a half-saved file, with a watch or without one.
 6. The sign looks steady: preparing a digit never allocates or frees memory, and no loading, waiting, checking or reporting holds up the scan.
-7. Interrupting the program never leaves one digit burning: however many stop signals come, a working board is left dark.
-8. An old text never stays up without a reason: an edit of either file that the program has noticed is either shown, or reported within seven seconds, even if it only waits for a pass. Neither file holds up the other's edits.
-9. The device isn't left reserved: whenever stop signals or an error end the program, it gives back the exclusive mode that it set.
-10. The preview tells the truth: it shows exactly the glyphs that the sign gets from the same files and options, and never touches the device.
-11. With `--finish-scroll`, no edit cuts a scrolling text short: until its pass ends, the frames are what they'd have been with no save.
-12. When a pass ends, the sign shows the latest text that's ready, and never an earlier one.
-13. Nothing that's saved in either file ends a running sign.
-14. A finished save reaches the sign, however it was made, however often, and whatever happens to other files.
+7. The program leaves nothing behind: however many stop signals come, a working board is left dark, and whenever they or an error end the program, it gives back the exclusive mode that it set.
+8. An old text never stays up without a reason. A finished save reaches the sign, however it was made, however often, and whatever happens to other files, so neither file holds up the other. An edit that the program has noticed is either shown or reported within seven seconds, even if it only waits for a pass.
+9. The preview tells the truth: it shows exactly the glyphs that the sign gets from the same files and options, and never touches the device.
+10. With `--finish-scroll`, no edit cuts a scrolling text short: until its pass ends, the frames are what they'd have been with no save. Then the sign shows the latest text that's ready, and never an earlier one.
+11. Nothing that's saved in either file ends a running sign.
 
 README.md has the limits of these rules.
 
