@@ -6,15 +6,12 @@ import ./composer { Composer }
 import ./glyph_file { Alphabet }
 import ./glyphs
 import ./inbox { Inbox }
-import ./startup
-
-const file: Path = "shop/message"
-
-fn disk() -> FakeDisk {
-  var fake = FakeDisk.new()
-  fake.files["shop/message"] = "OLD\n".bytes
-  fake
+import ./shop {
+  being_written, begin_save, disk, end_save, file, first_save, following, following_again,
+  following_both, give_away, glyph_path, hide_writers, no_watch, overwrite, point_at,
+  refuse_watches, reports, save_and_wait, sent_messages, wait, were_sent,
 }
+import ./startup
 
 with Fs, Disk, Disks, FileInfo, FileControl = disk(),
   Watch = FakeWatch.new(),
@@ -22,35 +19,6 @@ with Fs, Disk, Disks, FileInfo, FileControl = disk(),
   Log = FakeLog.new(),
   Inbox = inbox.Latest(),
   Composer = composer.Sources("OLD", Alphabet(:fourteen))
-
-// The sign starts with this text, from the file as it is now.
-fn first_save() -> Save { Save { text: "OLD", stat: io.stat(file) } }
-
-fn following(story: fn() fails io.Error) {
-  first = first_save()
-  tasks.cancel_when(
-    () => {
-      wait(5s)
-      story()
-    },
-    () => run(file, :message, :fourteen, first),
-  )
-}
-
-fn wait(time: Duration) { _ = tasks.sleep(time) }
-
-fn overwrite(text: Str) {
-  opened = io.open_to_write(file)
-  opened.resize(0)
-  opened.add(text)
-  opened.close()  // The fake disk doesn't report the close of a file that's only dropped.
-}
-
-// Whether these texts, and no others, have been sent to the sign.
-fn were_sent(texts: [Str]) -> Bool {
-  Inbox.put.calls.map(call => call.args.message)
-    == texts.map(text => glyphs.encode(Alphabet(:fourteen), text))
-}
 
 test "a save is sent at once, whether it's in place or by a rename" {
   following(() => {
@@ -75,37 +43,22 @@ test "a half-saved file is never sent, however soon it follows another save" {
     overwrite("ONE")
     pause = each(0ms, 1ms, 19ms, 30ms)
     wait(pause)
-    opened = io.open_to_write(file)
-    opened.resize(0)
+    opened = begin_save(file, "")
     wait(each(0ms, 50ms, 1m))
     opened.add("T")
     wait(each(0ms, 50ms, 1m))
-    opened.add("WO")
-    opened.close()
+    end_save(opened, "WO")
     wait(5s)
     expect if pause > 20ms { were_sent(["ONE", "TWO"]) } else { were_sent(["TWO"]) }
   })
 }
 
-// Begins to save "1234", and returns the file once it holds "12".
-fn begin_save(path: Path) -> io.File {
-  opened = io.open_to_write(path)
-  opened.resize(0)
-  opened.add("12")
-  opened
-}
-
-fn end_save(take opened: io.File) {
-  opened.add("34")
-  opened.close()
-}
-
 test "another program's close, as by touch, doesn't end a save" {
   following(() => {
-    saving = begin_save(file)
+    saving = begin_save(file, "12")
     io.open_to_write(file).close()
     wait(each(50ms, 5s))
-    end_save(saving)
+    end_save(saving, "34")
     wait(30ms)
     expect were_sent(["1234"])
   })
@@ -113,10 +66,10 @@ test "another program's close, as by touch, doesn't end a save" {
 
 test "a file that's renamed into place isn't sent until it has been closed" {
   following(() => {
-    saving = begin_save("shop/draft")
+    saving = begin_save("shop/draft", "12")
     io.rename("shop/draft", file)
     wait(each(50ms, 5s))
-    end_save(saving)
+    end_save(saving, "34")
     wait(30ms)
     expect were_sent(["1234"])
   })
@@ -131,25 +84,13 @@ test "a writer that still counts just after its close doesn't delay the text for
   })
 }
 
-// Linux only says who's writing to the file's owner and root.
-fn hide_writers() {
-  give_away(file)
-  expect text_file.has_writer(file) is none
-}
-
-fn give_away(path: Path) {
-  Fs.user = 0
-  file_details.chown(path, 1001, none)
-  Fs.user = 1000
-}
-
 test "if Linux won't say who's writing, a save that was seen to begin may pause for a minute" {
   hide_writers()
   following(() => {
-    saving = begin_save(file)
+    saving = begin_save(file, "12")
     if each(false, true) { file_details.chmod(file, 0x1b6) }
     wait(59s)
-    end_save(saving)
+    end_save(saving, "34")
     wait(30ms)
     expect were_sent(["1234"])
   })
@@ -174,18 +115,13 @@ test "a change that has no close is shown in the end, even if Linux won't say wh
 
 test "a link that's pointed at a file in the middle of its save isn't followed until the end" {
   following(() => {
-    saving = begin_save("elsewhere")
+    saving = begin_save("elsewhere", "12")
     point_at("/here/elsewhere")
     wait(5s)
-    end_save(saving)
+    end_save(saving, "34")
     wait(3s)
     expect were_sent(["1234"])
   })
-}
-
-fn point_at(target: Path) {
-  file_details.make_symlink(target, "shop/link")
-  io.rename("shop/link", file)
 }
 
 test "a link is followed to a new file while its old one is still being written" {
@@ -297,7 +233,7 @@ fn make_save(number: Int, save: Edit) {
   if save.way is :touched_halfway { io.open_to_write(file).close() }
   if save.way is :renamed_halfway { io.rename(target, file) }
   wait(save.halfway.time)
-  end_save(saving)
+  end_save(saving, "34")
   if save.way is :renamed_when_done { io.rename(target, file) }
   wait(save.afterward.time)
 }
@@ -322,7 +258,7 @@ test "however saves and reads interleave, only whole texts are sent, in order, u
   )
 
   whole = List.filled_by(saves.size, number => glyphs.encode(Alphabet(:fourteen), "{number}34"))
-  sent = Inbox.put.calls.map(call => call.args.message)
+  sent = sent_messages()
   expect sent == whole.filter(text => sent.has(text))
   expect sent.last() == whole.last()
 }
@@ -506,7 +442,7 @@ fn count_along(ways: [(Method, Afterthought)], period: Duration, gap: Duration) 
       // Before the next round, the sign has to have caught up with every save that will be 3 s old.
       wait(start + period * (round + 1) - Clock.monotonic())
       due = min(round + 2 - 3000.ceil_div(period.ms()), saves)
-      sent = Inbox.put.calls.map(call => call.args.message)
+      sent = sent_messages()
       expect sent == texts.filter(text => sent.has(text))
       if due > 0 {
         expect sent.last() is some(shown) and texts[due - 1..].has(shown)
@@ -544,18 +480,11 @@ test "a file that's cut short by its name, with no close, is left for a second i
   })
 }
 
-const being_written: Text =
-  "refresher: the message file is still being written, so the sign keeps its text"
-
-const following_again: Text = "refresher: following the message file again"
-
 test "a save that's held open is reported once, after 5 to 7 s, and so is the next one" {
   following(() => {
     var texts = List<Text>(), log = List<Text>()
     for text in ["2222", "3333", "3333"] {
-      saving = io.open_to_write(file)
-      saving.resize(0)
-      saving.add(text)
+      saving = begin_save(file, text)
       wait(4999ms)
       expect Log.lines == log
 
@@ -576,9 +505,9 @@ test "a save that's held open is reported once, after 5 to 7 s, and so is the ne
 
 test "nothing is said of a save that ends in time, or of a file that's open but unchanged" {
   following(() => {
-    saving = begin_save(file)
+    saving = begin_save(file, "12")
     wait(each(2s, 4900ms))
-    end_save(saving)
+    end_save(saving, "34")
     wait(30ms)
     expect were_sent(["1234"])
 
@@ -599,11 +528,9 @@ test "nothing is said of a save that ends in time, or of a file that's open but 
 test "a file that never rests is reported once, counting from its first change" {
   following(() => {
     for round in 1..=22 {
-      saving = io.open_to_write(file)
-      saving.resize(0)
+      saving = begin_save(file, "")
       wait(450ms)
-      saving.add("2222")
-      saving.close()
+      end_save(saving, "2222")
       if 450ms * round < 5s { expect Log.lines.is_empty() }
       if 450ms * round > 6500ms { expect Log.lines == [being_written] }
     }
@@ -665,11 +592,11 @@ test "a file that comes back and is kept open is reported as that, and not as mi
   following(() => {
     io.remove(file)
     wait(1m)
-    saving = begin_save(file)
+    saving = begin_save(file, "12")
     wait(4999ms)
     expect Log.lines.size == 1
     wait(2s)
-    end_save(saving)
+    end_save(saving, "34")
     wait(30ms)
     expect Log.lines[1..] == [being_written, following_again]
   })
@@ -709,14 +636,14 @@ fn act(action: Action, text: Str, edit held: io.File?) -> Bool {
   }
 
   match action {
-    :written_and_kept_open => held = write_and_keep_open(file, text)
+    :written_and_kept_open => held = begin_save(file, text)
     :opened_unchanged => if held is none { held = io.open_to_write(file) }
     :closed => {}
     :saved_in_place => overwrite(text)
     :saved_by_rename => io.save(file, text)
     :linked_to_open_file => {
       target: Path = if io.is_same_file(file, "one") { "/here/two" } else { "/here/one" }
-      held = write_and_keep_open(target, text)
+      held = begin_save(target, text)
       point_at(target)
     }
     :written_unreported => Fs.files[real_name()] = text.bytes
@@ -726,13 +653,6 @@ fn act(action: Action, text: Str, edit held: io.File?) -> Bool {
   }
 
   action is not :opened_unchanged | :closed | :watches_refused | :watches_allowed
-}
-
-fn write_and_keep_open(path: Path, text: Str) -> io.File {
-  opened = io.open_to_write(path)
-  opened.resize(0)
-  opened.add(text)
-  opened
 }
 
 // Someone who makes edits, and looks at the sign and the log ten times a second. Each edit's text
@@ -789,11 +709,6 @@ test "any save is shown in 3 s, and any other edit reported in 7 s, with no fals
   })
 }
 
-fn refuse_watches() { Fs.max_watches = 0 }
-
-const no_watch: Text =
-  "refresher: the message file can't be watched, so it's being checked every second"
-
 test "with no watch, saves appear within 3 s, and the lack of one is reported once" {
   refuse_watches()
   following(() => {
@@ -812,13 +727,13 @@ test "with no watch, a slow save is reported and shown whole, and a watch is use
   refuse_watches()
   following(() => {
     wait(each(0ms, 10ms, 500ms, 990ms))
-    saving = begin_save(file)
+    saving = begin_save(file, "12")
     wait(4999ms)
     expect Log.lines == [no_watch]
     wait(2s)
     expect Log.lines == [no_watch, being_written]
     wait(3s)
-    end_save(saving)
+    end_save(saving, "34")
     wait(3s)
     expect were_sent(["1234"])
 
@@ -858,11 +773,9 @@ test "with no watch, saves keep appearing, even if they come in step with the ch
   following(() => {
     wait(each(5ms, 300ms, 700ms))
     for number in 1..=20 {
-      saving = io.open_to_write(file)
-      saving.resize(0)
+      saving = begin_save(file, "")
       wait(writing)
-      saving.add("{number}")
-      saving.close()
+      end_save(saving, "{number}")
       wait(resting)
       expect Inbox.put.calls.size >= ((writing + resting) * number).ms() / 3000
     }
@@ -877,11 +790,10 @@ test "with no watch, a save appears in 3 s, even if it's empty or Linux won't sa
   text = each("1234", "")
   following(() => {
     wait(50ms * each(0..24))
-    saving = begin_save(file)
+    saving = begin_save(file, "12")
     wait(990ms)
     saving.resize(0)
-    saving.add(text)
-    saving.close()
+    end_save(saving, text)
     wait(3s)
     expect were_sent([text]) and Log.lines == [no_watch]
   })
@@ -943,46 +855,6 @@ test "a watch that's regained and lost again isn't reported twice" {
   })
 }
 
-const glyph_path: Path = "shop/glyphs"
-
-// Follows both files, on a sign of seven segments.
-fn following_both(message: Str, definitions: Str, story: fn() fails io.Error) {
-  io.save(file, message)
-  io.save(glyph_path, definitions)
-  first_message = Save { text: message, stat: io.stat(file) }
-  first_glyphs = Save { text: definitions, stat: io.stat(glyph_path) }
-  with Composer = composer.Sources(message, Alphabet.parse(:seven, definitions)) {
-    tasks.cancel_when(
-      () => {
-        wait(5s)
-        story()
-      },
-      () => {
-        _ = tasks.all(
-          () => run(file, :message, :seven, first_message),
-          () => run(glyph_path, :glyphs, :seven, first_glyphs),
-        )
-      },
-    )
-  }
-}
-
-// Whether the sign has been sent what these texts look like with no glyph file, and nothing else.
-fn were_spelled(texts: [Str]) -> Bool {
-  Inbox.put.calls.map(call => call.args.message)
-    == texts.map(text => glyphs.encode(Alphabet(:seven), text))
-}
-
-fn reports() -> List<Text> {
-  Log.lines.filter(line => not line.contains("can't be watched"))
-}
-
-// Saves in place, and waits for as long as that may take to appear.
-fn save_and_wait(path: Path, text: Str) {
-  write_and_keep_open(path, text).close()
-  wait(if Fs.max_watches is none and not text.is_empty() { 30ms } else { 3s })
-}
-
 const unknown_z: Text = `refresher: "shop/glyphs" line 1: "z" isn't one of the segments a to g, so the sign keeps its glyphs`
 
 const glyphs_being_written: Text =
@@ -994,16 +866,16 @@ test "the last good definitions stay in use, for new messages too, until there's
   if each(false, true) { refuse_watches() }
   following_both("€5", "€=E", () => {
     save_and_wait(glyph_path, "€=EUR")
-    expect were_spelled(["EUR5"]) and reports().is_empty()
+    expect were_sent(["EUR5"], :seven) and reports().is_empty()
 
     save_and_wait(glyph_path, `€={z}`)
     expect reports() == [unknown_z]
     wait(1m)
     save_and_wait(file, "€7")
-    expect were_spelled(["EUR5", "EUR7"]) and reports() == [unknown_z]
+    expect were_sent(["EUR5", "EUR7"], :seven) and reports() == [unknown_z]
 
     save_and_wait(glyph_path, "€=E")
-    expect were_spelled(["EUR5", "EUR7", "E7"])
+    expect were_sent(["EUR5", "EUR7", "E7"], :seven)
     expect reports() == [unknown_z, following_glyphs_again]
   })
 }
@@ -1013,19 +885,18 @@ test "a slow save of the glyph file is reported, and doesn't hold up the message
   if not has_watch { refuse_watches() }
   following_both("€5", "€=C", () => {
     start = Clock.monotonic()
-    saving = write_and_keep_open(glyph_path, "€=E")
+    saving = begin_save(glyph_path, "€=E")
     wait(1s)
     overwrite("€7")
     wait(start + 4999ms - Clock.monotonic())
-    expect were_spelled(["C7"]) and reports().is_empty()
+    expect were_sent(["C7"], :seven) and reports().is_empty()
     wait(2s)
     expect reports() == [glyphs_being_written]
 
     wait(3s)
-    saving.add("UR")
-    saving.close()
+    end_save(saving, "UR")
     wait(3s)
-    expect were_spelled(["C7", "EUR7"])
+    expect were_sent(["C7", "EUR7"], :seven)
     expect reports() == [glyphs_being_written, following_glyphs_again]
     expect Log.lines.count(
       line => line
@@ -1036,11 +907,11 @@ test "a slow save of the glyph file is reported, and doesn't hold up the message
 
 test "a message that's missing or being written doesn't hold up the glyph file" {
   following_both("€5", "€=C", () => {
-    saving = begin_save(file)
+    saving = begin_save(file, "12")
     if each(false, true) { io.remove(file) }
     wait(10s)
     save_and_wait(glyph_path, "€=E")
-    expect were_spelled(["E5"]) and reports().size == 1
+    expect were_sent(["E5"], :seven) and reports().size == 1
     saving.close()
   })
 }
@@ -1049,9 +920,9 @@ test "a save of the glyph file only disturbs the scroll if it changes the text's
   following_both("CAFé 1234567890", "é=E\n", () => {
     save_and_wait(glyph_path, "é=E\n$=S\n")
     save_and_wait(glyph_path, "é=\{adefg}\n$=S\n")
-    expect were_spelled([])
+    expect were_sent([], :seven)
     save_and_wait(glyph_path, "é=c\n$=S\n")
-    expect were_spelled(["CAFc 1234567890"])
+    expect were_sent(["CAFc 1234567890"], :seven)
   })
 }
 
@@ -1061,7 +932,7 @@ test "a missing glyph file keeps its definitions, and an empty one drops them" {
     wait(1m)
     save_and_wait(file, "€7")
     save_and_wait(glyph_path, "")
-    expect were_spelled(["E7", "€7"])
+    expect were_sent(["E7", "€7"], :seven)
     expect reports() == [
       `refresher: "shop/glyphs": no such file or folder, so the sign keeps its glyphs`,
       following_glyphs_again,
@@ -1082,14 +953,14 @@ test "a wrong line isn't reported twice, even if an editor moves the file aside 
 
     // Going back to the definitions that are in use is a good save too.
     save_and_wait(glyph_path, "€=E")
-    expect were_spelled([]) and reports() == [unknown_z, following_glyphs_again]
+    expect were_sent([], :seven) and reports() == [unknown_z, following_glyphs_again]
   })
 }
 
 test "a wrong line is reported again if another report has come between" {
   following_both("€5", "€=E", () => {
     save_and_wait(glyph_path, `€={z}`)
-    saving = write_and_keep_open(glyph_path, `€={z}`)
+    saving = begin_save(glyph_path, `€={z}`)
     wait(7s)
     saving.close()
     wait(30ms)
@@ -1102,10 +973,9 @@ data HalfSaves { halfway: Pause, afterward: Pause, is_wrong: Bool }
 type FewSaves = List<HalfSaves> where it.size <= 4
 
 fn save_in_halves(path: Path, first: Str, second: Str, save: HalfSaves) {
-  saving = write_and_keep_open(path, first)
+  saving = begin_save(path, first)
   wait(save.halfway.time)
-  saving.add(second)
-  saving.close()
+  end_save(saving, second)
   wait(save.afterward.time)
 }
 
@@ -1176,7 +1046,7 @@ test "an edit of either file that waits for a pass is reported in 7 s, however s
     begin_pass()
     wait(each(0ms, 450ms, 990ms))
     start = Clock.monotonic()
-    saving = write_and_keep_open(path, text)
+    saving = begin_save(path, text)
     wait(each(0s, 2s, 3800ms))
     saving.close()
     expect_held_back(start)
@@ -1233,9 +1103,9 @@ test "the scroll isn't blamed for a slow save, unless the scan is holding the te
   is_held = each(false, true)
   following(() => {
     _ = Inbox.collect(is_held)
-    saving = begin_save(file)
+    saving = begin_save(file, "12")
     wait(10s)
-    end_save(saving)
+    end_save(saving, "34")
     wait(30ms)
     expect Log.lines.size == (if is_held { 3 } else { 2 }) and Log.lines.has(held_back) == is_held
   })
@@ -1248,9 +1118,9 @@ test "a file that's too large is reported once, and the next save is only shown 
   following(() => {
     overwrite("2".repeat(100_001))
     wait(each(1500ms, 2500ms, 1m))
-    saving = begin_save(file)
+    saving = begin_save(file, "12")
     wait(3s)
-    end_save(saving)
+    end_save(saving, "34")
     wait(3s)
     expect were_sent(["1234"])
     expect reports() == [
@@ -1310,7 +1180,7 @@ test "if Linux won't say who's writing, nothing cuts short a slow save during th
   (start_delay, save_delay) = each((50ms, 0s), (0s, 0s), (0s, 50ms), (0s, 900ms))
   (text, _) = start_during(start_delay, () => {
     wait(save_delay)
-    saving = begin_save(file)
+    saving = begin_save(file, "12")
     for round in 0..6 {
       wait(pause / 3)
       if interruption is :touched_often or (interruption is :touched_once and round == at) {
@@ -1326,7 +1196,7 @@ test "if Linux won't say who's writing, nothing cuts short a slow save during th
       saving.add("-")
     }
 
-    end_save(saving)
+    end_save(saving, "34")
   })
 
   expect text == "12------34"
