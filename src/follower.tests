@@ -8,10 +8,11 @@ import ./glyphs
 import ./inbox { Inbox }
 import ./shop {
   being_written, begin_save, disk, end_save, file, first_save, following, following_again,
-  following_both, give_away, glyph_path, hide_writers, no_watch, overwrite, point_at,
-  refuse_watches, reports, save_and_wait, sent_messages, wait, were_sent,
+  following_both, glyph_path, hide_writers, no_watch, overwrite, point_at, refuse_watches, reports,
+  save_and_wait, sent_messages, wait, were_sent,
 }
 import ./startup
+import ./ways { Pause, Period, Way, begin_by, real_name, save_by, save_slowly }
 
 with Fs, Disk, Disks, FileInfo, FileControl = disk(),
   Watch = FakeWatch.new(),
@@ -205,38 +206,9 @@ test "the sign keeps its text while the file or its folder is gone, and says so 
   })
 }
 
-type Way = in_place | touched_halfway | renamed_when_done | renamed_halfway | removed_first
-
-// These lie on both sides of each time that the follower waits for.
-table Pause | time: Duration {
-  instant   | 0ms
-  unsettled | 19ms
-  settling  | 20ms
-  settled   | 21ms
-  checking  | 1s
-  checked   | 1020ms
-  long      | 3s
-}
-
-data Edit { way: Way, halfway: Pause, afterward: Pause }
+type WayInShop = Way where it.is_written_in_shop()
+data Edit { way: WayInShop, halfway: Pause, afterward: Pause }
 type Saves = List<Edit> where it.size <= 6
-
-// Writes the number, and then "34".
-fn make_save(number: Int, save: Edit) {
-  if save.way is :removed_first { io.remove(file) }
-  target: Path = if save.way is :renamed_when_done | :renamed_halfway { "shop/draft" } else { file }
-  is_new = not io.exists(target)
-  saving = io.open_to_write(target)
-  if is_new and Fs.user != 0 { give_away(target) }  // Its writers stay hidden.
-  saving.resize(0)
-  saving.add("{number}")
-  if save.way is :touched_halfway { io.open_to_write(file).close() }
-  if save.way is :renamed_halfway { io.rename(target, file) }
-  wait(save.halfway.time)
-  end_save(saving, "34")
-  if save.way is :renamed_when_done { io.rename(target, file) }
-  wait(save.afterward.time)
-}
 
 test "however saves and reads interleave, only whole texts are sent, in order, up to the last" (
   saves: Saves,
@@ -250,7 +222,11 @@ test "however saves and reads interleave, only whole texts are sent, in order, u
     () => tasks.cancel_when(
       () => {
         wait(start.time)
-        for number, save in saves { make_save(number, save) }
+        for number, save in saves {
+          save_slowly(save.way, number, save.halfway.time)
+          wait(save.afterward.time)
+        }
+
         wait(1m)
       },
       () => run(file, :message, :fourteen, first),
@@ -261,27 +237,6 @@ test "however saves and reads interleave, only whole texts are sent, in order, u
   sent = sent_messages()
   expect sent == whole.filter(text => sent.has(text))
   expect sent.last() == whole.last()
-}
-
-// The ways to change the text, when the file is a link to signs/today/text.
-type Route = overwritten | link_repointed | link_replaced | upper_folder_replaced
-
-// Returns the folder that the link's first target is in afterward.
-fn change_text(route: Route, text: Str) -> Path {
-  io.make_folders("next/today")
-  io.save("next/today/text", text)
-  match route {
-    :overwritten => overwrite(text)
-    :link_repointed => point_at("/here/next/today/text")
-    :link_replaced => io.rename("next/today/text", file)
-    :upper_folder_replaced => {
-      io.rename("signs", "retired")
-      io.rename("next", "signs")
-      return "retired/today"
-    }
-  }
-
-  "signs/today"
 }
 
 type Noise = silence | neighbor_saved | folder_touched | former_file_saved | former_file_kept_open
@@ -297,10 +252,11 @@ fn make_noise(noise: Noise, folder: Path) {
 }
 
 test "however the text is changed, it's sent within seconds, whatever goes on beside it" {
-  (route, noise) = (each(Route.all), each(Noise.all))
+  way = each(Way.in_place, :relinked_elsewhere, :moved_in, :upper_folder_replaced)
+  noise = each(Noise.all)
 
   // A file that's overwritten is still the message, so there's no former one.
-  if route is :overwritten and noise is :former_file_saved | :former_file_kept_open { return }
+  if way is :in_place and noise is :former_file_saved | :former_file_kept_open { return }
 
   if each(false, true) { refuse_watches() }
   (text, interval) = (each("NEW", ""), each(10ms, 500ms, 1500ms))
@@ -308,9 +264,15 @@ test "however the text is changed, it's sent within seconds, whatever goes on be
   io.save("signs/today/text", "OLD")
   point_at("/here/signs/today/text")
   following(() => {
-    folder = change_text(route, text)
+    save_by(way, text)
+    former_folder: Path = if way is :upper_folder_replaced {
+      "retired/today"
+    } else {
+      "signs/today"
+    }
+
     for _ in 0..4500 / interval.ms() {
-      make_noise(noise, folder)
+      make_noise(noise, former_folder)
       wait(interval)
     }
 
@@ -337,99 +299,52 @@ OverflowingWatch is Watch {
   }
 }
 
+fn following_with_losses(loses_all: Bool, story: fn() fails io.Error) {
+  with Watch = OverflowingWatch { loses_all } { following(story) }
+}
+
 test "however much the folder's watch loses, a save is sent in 3 s, whole and with nothing said" {
   set_time_limit(120s)
-  (way, halfway, is_hidden) =
-    (each(Way.all), each(Pause.instant, :settled, :long), each(false, true))
+  (way, halfway, is_hidden) = (
+    each(Way.all.filter(one => one.is_written_in_shop())),
+    each(Pause.instant, :settled, :long),
+    each(false, true),
+  )
   (interval, loses_all) = (each(15ms, 700ms), each(false, true))
 
   // README.md's limits: these can't be told from a finished save if Linux won't say who's writing.
   if is_hidden and way is :touched_halfway | :renamed_halfway { return }
-  if is_hidden and way is :removed_first and halfway is :long and loses_all { return }
+  if is_hidden and way is :made_again and halfway is :long and loses_all { return }
 
   if is_hidden { hide_writers() }
   tasks.cancel_when(
-    () => with Watch = OverflowingWatch { loses_all } {
-      following(
-        () => for number in 1..=2 {
-          make_save(number, Edit { way, halfway, afterward: :long })
-          expect were_sent(["134", "234"][..number]) and Log.lines.is_empty()
-        }
-      )
-    },
+    () => following_with_losses(
+      loses_all,
+      () => for number in 1..=2 {
+        save_slowly(way, number, halfway.time)
+        wait(3s)
+        expect were_sent(["134", "234"][..number]) and Log.lines.is_empty()
+      },
+    ),
     () => while tasks.sleep(interval) is :woke { Watch.after(0s, :written, "shop/other") },
   )
 
   expect (text_file.has_writer(file) is none) == is_hidden
 }
 
-type Method =
-  | overwritten
-  | renamed
-  | made_again
-  | exchanged
-  | hard_linked
-  | link_repointed
-  | link_repointed_and_tidied
-  | folder_replaced
-  | never_closed
-
+type RepeatableWay = Way where it.is_repeatable()
 type Afterthought = nothing | time_set | mode_set
 
-fn real_name() -> Text { io.real_path(file).trim_prefix("/here/") }
-
-// `gap` is how long the file is missing, if the method leaves it missing at all.
-fn publish_by(method: Method, text: Str, gap: Duration) {
-  io.make_folders("next")
-  io.save("next/message", text)
-  former = real_name()
-  if method is :made_again | :hard_linked { io.remove(file) }
-  if method is :folder_replaced { io.rename("shop", "retired") }
-  if not io.exists(file) { wait(gap) }
-  match method {
-    :overwritten | :made_again => overwrite(text)
-    :renamed => io.rename("next/message", file)
-    :exchanged => { expect io.swap("next/message", file) }
-    :hard_linked => file_details.make_hard_link("next/message", file)
-    :link_repointed | :link_repointed_and_tidied => {
-      io.rename("next/message", "shop/v{text}")
-      point_at(system.any_path("/here/shop/v{text}"))
-    }
-    :folder_replaced => io.rename("next", "shop")
-    :never_closed => {
-      Fs.files[former] = text.bytes
-      Watch.after(0s, :written, former)
-    }
-  }
-
-  if method is :link_repointed_and_tidied and former != "shop/message" {
-    io.remove(system.any_path(former))
-  }
-
-  io.remove_tree("retired")
-  io.remove_tree("next")
-}
-
-// These lie on both sides of the time between the follower's checks.
-table Period | time: Duration {
-  quick      | 100ms
-  half       | 500ms
-  nearly     | 990ms
-  second     | 1s
-  just_over  | 1010ms
-  double     | 2s
-}
-
 // Saves a count in these ways, in turn, and expects the sign never to be three seconds behind.
-fn count_along(ways: [(Method, Afterthought)], period: Duration, gap: Duration) {
+fn count_along(ways: [(RepeatableWay, Afterthought)], period: Duration, gap: Duration) {
   following(() => {
     start = Clock.monotonic()
     var texts = List<List<glyphs.Glyph>>()
     saves = 8000 / period.ms()
     for round in 0..=saves + 3000 / period.ms() {
       if round < saves {
-        (method, afterthought) = ways[round % ways.size]
-        publish_by(method, "{2001 + round}", gap)
+        (way, afterthought) = ways[round % ways.size]
+        save_by(way, "{2001 + round}", gap)
         texts.push(glyphs.encode(Alphabet(:fourteen), "{2001 + round}"))
         target = real_name()
         match afterthought {
@@ -455,11 +370,11 @@ fn count_along(ways: [(Method, Afterthought)], period: Duration, gap: Duration) 
 
 test "however a save is made, and however often, the sign counts along" {
   set_time_limit(120s)
-  way = (each(Method.all), each(Afterthought.all))
-  count_along([way], each(Period.all).time, each(0ms, 2ms, 50ms))
+  (way, afterthought) = (each(Way.all.filter(one => one.is_repeatable())), each(Afterthought.all))
+  count_along([(way, afterthought)], each(Period.all).time, each(0ms, 2ms, 50ms))
 }
 
-type FewWays = List<(Method, Afterthought)> where 1 <= it.size <= 4
+type FewWays = List<(RepeatableWay, Afterthought)> where 1 <= it.size <= 4
 
 test "the sign counts along with any mixture of ways to save" (
   ways: FewWays,
@@ -472,7 +387,7 @@ test "the sign counts along with any mixture of ways to save" (
 
 test "a file that's cut short by its name, with no close, is left for a second in case more follows" {
   following(() => {
-    publish_by(:never_closed, "12", 0s)
+    save_by(:never_closed, "12")
     wait(990ms)
     overwrite("1234")
     wait(3s)
@@ -602,13 +517,15 @@ test "a file that comes back and is kept open is reported as that, and not as mi
   })
 }
 
+type QuickWay = Way where it is :in_place | :renamed
+type OpenWay = Way where it is :in_place | :relinked_halfway
+
+// What happens in the shop. A save that's left open goes as far as halfway.
 type Action =
-  | written_and_kept_open
+  | saved(QuickWay)
+  | left_open(OpenWay)
   | opened_unchanged
   | closed
-  | saved_in_place
-  | saved_by_rename
-  | linked_to_open_file
   | written_unreported
   | removed
   | watches_refused
@@ -631,21 +548,15 @@ fn act(action: Action, text: Str, edit held: io.File?) -> Bool {
     return false
   }
 
-  if action is :written_and_kept_open | :closed | :linked_to_open_file {
+  if action is :left_open(_) | :closed {
     if held.take() is some(opened) { opened.close() }
   }
 
   match action {
-    :written_and_kept_open => held = begin_save(file, text)
+    :saved(way) => save_by(way, text)
+    :left_open(way) => held = begin_by(way, text)
     :opened_unchanged => if held is none { held = io.open_to_write(file) }
     :closed => {}
-    :saved_in_place => overwrite(text)
-    :saved_by_rename => io.save(file, text)
-    :linked_to_open_file => {
-      target: Path = if io.is_same_file(file, "one") { "/here/two" } else { "/here/one" }
-      held = begin_save(target, text)
-      point_at(target)
-    }
     :written_unreported => Fs.files[real_name()] = text.bytes
     :removed => io.remove(file)
     :watches_refused => refuse_watches()
@@ -1151,17 +1062,12 @@ fn start_during(delay: Duration, story: concurrent fn() fails io.Error) -> (Text
 test "however a script keeps saving, the sign starts in time, and with a whole text" {
   overwrite("0034")
   if each(true, false) { hide_writers() }
-  (way, period) = (each(Way.in_place, :renamed_when_done), each(Period.all).time)
+  (way, period) = (each(Way.in_place, :renamed), each(Period.all).time)
   (halfway, is_counting) = (each(Pause.instant, :settled), each(true, false))
   (text, time) = start_during(
     period * each(0..8) / 8 + 1ms,
     () => for round in 0..80 {
-      make_save(if is_counting { 10 + round } else { 10 }, Edit {
-        way,
-        halfway,
-        afterward: :instant,
-      })
-
+      save_slowly(way, if is_counting { 10 + round } else { 10 }, halfway.time)
       wait(period - halfway.time)
     },
   )
@@ -1204,10 +1110,10 @@ test "if Linux won't say who's writing, nothing cuts short a slow save during th
 
 test "if Linux won't say who's writing, no save in the start's first second is half shown" {
   hide_writers()
-  (way, begins) = (each(Way.all), each(10ms, 500ms))
+  (way, begins) = (each(Way.all.filter(one => one.is_written_in_shop())), each(10ms, 500ms))
   (text, _) = start_during(0s, () => {
     wait(begins)
-    make_save(12, Edit { way, halfway: :settled, afterward: :instant })
+    save_slowly(way, 12, Pause.settled.time)
   })
 
   expect text == "1234"
@@ -1227,7 +1133,7 @@ test "a save that overtakes the one being confirmed doesn't cost the start anoth
   hide_writers()
   (text, time) = start_during(0s, () => {
     wait(500ms)
-    make_save(12, Edit { way: :renamed_when_done, halfway: :instant, afterward: :instant })
+    save_slowly(:renamed, 12, 0s)
 
     // The next save is there before it's reported.
     wait(490ms)
