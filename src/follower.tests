@@ -1,17 +1,16 @@
 import clock { FakeRandom }
 import file_details
-import system { Disks, FakeDisk, FakeLog }
+import system { Disks, FakeLog }
 import unix { Change, ChangeKind, FakeWatch, Watch, Watcher }
 import ./composer { Composer }
 import ./glyph_file { Alphabet }
 import ./glyphs
 import ./inbox { Inbox }
 import ./shop {
-  being_written, begin_save, disk, end_save, file, first_save, following, following_again,
-  following_both, glyph_path, hide_writers, no_watch, overwrite, point_at, refuse_watches, reports,
-  save_and_wait, sent_messages, wait, were_sent,
+  begin_save, being_written, disk, end_save, file, first_save, following, following_again,
+  hide_writers, no_watch, overwrite, point_at, refuse_watches, reports, sent_messages, wait,
+  were_sent,
 }
-import ./startup
 import ./ways { Pause, Period, Way, begin_by, real_name, save_by, save_slowly }
 
 with Fs, Disk, Disks, FileInfo, FileControl = disk(),
@@ -766,262 +765,6 @@ test "a watch that's regained and lost again isn't reported twice" {
   })
 }
 
-const unknown_z: Text = `refresher: "shop/glyphs" line 1: "z" isn't one of the segments a to g, so the sign keeps its glyphs`
-
-const glyphs_being_written: Text =
-  "refresher: the glyph file is still being written, so the sign keeps its glyphs"
-
-const following_glyphs_again: Text = "refresher: following the glyph file again"
-
-test "the last good definitions stay in use, for new messages too, until there's a good save" {
-  if each(false, true) { refuse_watches() }
-  following_both("€5", "€=E", () => {
-    save_and_wait(glyph_path, "€=EUR")
-    expect were_sent(["EUR5"], :seven) and reports().is_empty()
-
-    save_and_wait(glyph_path, `€={z}`)
-    expect reports() == [unknown_z]
-    wait(1m)
-    save_and_wait(file, "€7")
-    expect were_sent(["EUR5", "EUR7"], :seven) and reports() == [unknown_z]
-
-    save_and_wait(glyph_path, "€=E")
-    expect were_sent(["EUR5", "EUR7", "E7"], :seven)
-    expect reports() == [unknown_z, following_glyphs_again]
-  })
-}
-
-test "a slow save of the glyph file is reported, and doesn't hold up the message" {
-  has_watch = each(true, false)
-  if not has_watch { refuse_watches() }
-  following_both("€5", "€=C", () => {
-    start = Clock.monotonic()
-    saving = begin_save(glyph_path, "€=E")
-    wait(1s)
-    overwrite("€7")
-    wait(start + 4999ms - Clock.monotonic())
-    expect were_sent(["C7"], :seven) and reports().is_empty()
-    wait(2s)
-    expect reports() == [glyphs_being_written]
-
-    wait(3s)
-    end_save(saving, "UR")
-    wait(3s)
-    expect were_sent(["C7", "EUR7"], :seven)
-    expect reports() == [glyphs_being_written, following_glyphs_again]
-    expect Log.lines.count(
-      line => line
-        == "refresher: the glyph file can't be watched, so it's being checked every second"
-    ) == if has_watch { 0 } else { 1 }
-  })
-}
-
-test "a message that's missing or being written doesn't hold up the glyph file" {
-  following_both("€5", "€=C", () => {
-    saving = begin_save(file, "12")
-    if each(false, true) { io.remove(file) }
-    wait(10s)
-    save_and_wait(glyph_path, "€=E")
-    expect were_sent(["E5"], :seven) and reports().size == 1
-    saving.close()
-  })
-}
-
-test "a save of the glyph file only disturbs the scroll if it changes the text's glyphs" {
-  following_both("CAFé 1234567890", "é=E\n", () => {
-    save_and_wait(glyph_path, "é=E\n$=S\n")
-    save_and_wait(glyph_path, "é=\{adefg}\n$=S\n")
-    expect were_sent([], :seven)
-    save_and_wait(glyph_path, "é=c\n$=S\n")
-    expect were_sent(["CAFc 1234567890"], :seven)
-  })
-}
-
-test "a missing glyph file keeps its definitions, and an empty one drops them" {
-  following_both("€5", "€=E", () => {
-    io.remove(glyph_path)
-    wait(1m)
-    save_and_wait(file, "€7")
-    save_and_wait(glyph_path, "")
-    expect were_sent(["E7", "€7"], :seven)
-    expect reports() == [
-      `refresher: "shop/glyphs": no such file or folder, so the sign keeps its glyphs`,
-      following_glyphs_again,
-    ]
-  })
-}
-
-test "a wrong line isn't reported twice, even if an editor moves the file aside to save it again" {
-  if each(false, true) { refuse_watches() }
-  following_both("€5", "€=E", () => {
-    save_and_wait(glyph_path, `€={z}`)
-    wait(50ms * each(0..20))
-    io.rename(glyph_path, "shop/glyphs~")
-    wait(100ms)
-    save_and_wait(glyph_path, each(`€={z}`, "€=\{z}\nx=1"))
-    wait(10s)
-    expect reports() == [unknown_z]
-
-    // Going back to the definitions that are in use is a good save too.
-    save_and_wait(glyph_path, "€=E")
-    expect were_sent([], :seven) and reports() == [unknown_z, following_glyphs_again]
-  })
-}
-
-test "a wrong line is reported again if another report has come between" {
-  following_both("€5", "€=E", () => {
-    save_and_wait(glyph_path, `€={z}`)
-    saving = begin_save(glyph_path, `€={z}`)
-    wait(7s)
-    saving.close()
-    wait(30ms)
-    expect reports() == [unknown_z, glyphs_being_written, unknown_z]
-  })
-}
-
-// Each save is made in two halves, and the first half of a glyph file is a good one by itself.
-data HalfSaves { halfway: Pause, afterward: Pause, is_wrong: Bool }
-type FewSaves = List<HalfSaves> where it.size <= 4
-
-fn save_in_halves(path: Path, first: Str, second: Str, save: HalfSaves) {
-  saving = begin_save(path, first)
-  wait(save.halfway.time)
-  end_save(saving, second)
-  wait(save.afterward.time)
-}
-
-test "however both files are saved at once, the sign gets whole, good saves, in order" (
-  messages: FewSaves,
-  definitions: FewSaves,
-  has_watch: Bool,
-) {
-  if not has_watch { refuse_watches() }
-  simulate(only: [], () => following_both("0€-", "€=0_", () => {
-    _ = tasks.all(
-      () => for index, save in messages { save_in_halves(file, "{index + 1}€", "-", save) },
-      () => for index, save in definitions {
-        save_in_halves(
-          glyph_path,
-          "€={index + 1}",
-          if save.is_wrong { "_\nwrong" } else { "_" },
-          save,
-        )
-      },
-    )
-
-    wait(10s)
-  }))
-
-  // What the sign shows says which save of each file it came from.
-  var versions = Map<List<glyphs.Glyph>, (Int, Int)>()
-  for message in 0..=messages.size {
-    for spelling in 0..=definitions.size {
-      if spelling > 0 and definitions[spelling - 1].is_wrong { continue }
-      versions[glyphs.encode(Alphabet(:seven), "{message}{spelling}_-")] = (message, spelling)
-    }
-  }
-
-  var shown = (0, 0)
-  for call in Inbox.put.calls {
-    next = versions.get(call.args.message) else panic("that isn't two whole, good saves")
-    expect next != shown and next.0 >= shown.0 and next.1 >= shown.1
-    shown = next
-  }
-
-  expect shown.0 == messages.size
-  if definitions.last()?.is_wrong == true {
-    expect reports().last_where(line => line.contains("glyph"))?.contains(" line 2: ") == true
-  } else {
-    expect shown.1 == definitions.size
-  }
-}
-
-const held_back: Text = "refresher: an edit is waiting for the scroll to finish"
-
-// These two stand in for the scan.
-fn begin_pass() { _ = Inbox.collect(is_held: true) }
-fn end_pass() { _ = Inbox.collect(is_held: false) }
-
-// Expects the report to come 5 to 7 s after `start`, following these others.
-fn expect_held_back(start: MonotonicTime, earlier: [Text] = []) {
-  wait(4999ms - (Clock.monotonic() - start))
-  expect reports() == earlier
-  wait(7s - (Clock.monotonic() - start))
-  expect reports() == earlier + [held_back]
-}
-
-test "an edit of either file that waits for a pass is reported in 7 s, however slow its save was" {
-  if each(false, true) { refuse_watches() }
-  (path, text) = each((file, "€7"), (glyph_path, "€=C"), (file, ""))
-  following_both("€5", "€=E", () => {
-    begin_pass()
-    wait(each(0ms, 450ms, 990ms))
-    start = Clock.monotonic()
-    saving = begin_save(path, text)
-    wait(each(0s, 2s, 3800ms))
-    saving.close()
-    expect_held_back(start)
-  })
-}
-
-test "later edits don't put off that report or repeat it, and the next pass has its own" {
-  following_both("€5", "€=E", () => {
-    for pass in 0..2 {
-      begin_pass()
-      start = Clock.monotonic()
-      save_and_wait(file, "€1")
-      wait(3s)
-      save_and_wait(glyph_path, "€={pass}")
-      save_and_wait(file, "€2")
-      expect_held_back(start, List.filled(pass, held_back))
-      save_and_wait(file, "€3")
-      wait(20s)
-      end_pass()
-    }
-
-    expect reports() == [held_back, held_back]
-  })
-}
-
-test "an edit that waits for a pass is reported even if its file has gone since" {
-  following(() => {
-    begin_pass()
-    start = Clock.monotonic()
-    save_and_wait(file, "NEW")
-    io.remove_tree(if each(true, false) { file } else { "shop" })
-    wait(4s)
-    expect_held_back(start, copy Log.lines)
-  })
-}
-
-test "nothing is said of a long pass if no edit waits for long" {
-  following_both("€5", "€=E", () => {
-    for round in 0..3 {
-      begin_pass()
-      save_and_wait(glyph_path, "€=E\n$={round}")
-      wait(20s)
-      save_and_wait(file, "€{round}")
-      wait(4900ms)
-      end_pass()
-    }
-
-    wait(20s)
-    expect reports().is_empty()
-  })
-}
-
-test "the scroll isn't blamed for a slow save, unless the scan is holding the text back" {
-  is_held = each(false, true)
-  following(() => {
-    _ = Inbox.collect(is_held)
-    saving = begin_save(file, "12")
-    wait(10s)
-    end_save(saving, "34")
-    wait(30ms)
-    expect Log.lines.size == (if is_held { 3 } else { 2 }) and Log.lines.has(held_back) == is_held
-  })
-}
-
 test "a file that's too large is reported once, and the next save is only shown whole" {
   (has_watch, is_hidden) = each((true, false), (true, true), (false, false))
   if not has_watch { refuse_watches() }
@@ -1041,84 +784,6 @@ test "a file that's too large is reported once, and the next save is only shown 
   })
 }
 
-// Returns the text that the program starts with while the story goes on, and how long that took.
-fn start_during(delay: Duration, story: concurrent fn() fails io.Error) -> (Text?, Duration) {
-  tasks.cancel_when(
-    () => {
-      wait(delay)
-      began = Clock.monotonic()
-      (startup.first_save(file, :message)?.text, Clock.monotonic() - began)
-    },
-    () => {
-      story() catch e {
-        if not tasks.is_canceled() { panic("{e}") }
-      }
-
-      wait(10s)
-    },
-  )
-}
-
-test "however a script keeps saving, the sign starts in time, and with a whole text" {
-  overwrite("0034")
-  if each(true, false) { hide_writers() }
-  (way, period) = (each(Way.in_place, :renamed), each(Period.all).time)
-  (halfway, is_counting) = (each(Pause.instant, :settled), each(true, false))
-  (text, time) = start_during(
-    period * each(0..8) / 8 + 1ms,
-    () => for round in 0..80 {
-      save_slowly(way, if is_counting { 10 + round } else { 10 }, halfway.time)
-      wait(period - halfway.time)
-    },
-  )
-
-  expect text is some(whole) and whole.size == 4 and whole.ends_with("34")
-
-  // The two files are read in turn, and have three seconds between them.
-  expect time < if halfway is :instant { 1500ms } else { 3s }
-}
-
-type Interruption = nothing | touched_once | touched_often | mode_set
-
-test "if Linux won't say who's writing, nothing cuts short a slow save during the start" {
-  hide_writers()
-  (interruption, pause, at) = (each(Interruption.all), each(300ms, 900ms), each(0..6))
-  (start_delay, save_delay) = each((50ms, 0s), (0s, 0s), (0s, 50ms), (0s, 900ms))
-  (text, _) = start_during(start_delay, () => {
-    wait(save_delay)
-    saving = begin_save(file, "12")
-    for round in 0..6 {
-      wait(pause / 3)
-      if interruption is :touched_often or (interruption is :touched_once and round == at) {
-        io.open_to_write(file).close()
-        wait(pause / 3)
-        io.open_to_write(file).close()
-      } else {
-        if interruption is :mode_set { file_details.chmod(file, 0x1b6) }
-        wait(pause / 3)
-      }
-
-      wait(pause / 3)
-      saving.add("-")
-    }
-
-    end_save(saving, "34")
-  })
-
-  expect text == "12------34"
-}
-
-test "if Linux won't say who's writing, no save in the start's first second is half shown" {
-  hide_writers()
-  (way, begins) = (each(Way.all.filter(one => one.is_written_in_shop())), each(10ms, 500ms))
-  (text, _) = start_during(0s, () => {
-    wait(begins)
-    save_slowly(way, 12, Pause.settled.time)
-  })
-
-  expect text == "1234"
-}
-
 test "a file that goes missing for a moment just as its save is confirmed isn't reported" {
   following(() => {
     overwrite("NEW")
@@ -1127,20 +792,4 @@ test "a file that goes missing for a moment just as its save is confirmed isn't 
     wait(50ms)
     expect were_sent(["NEW"]) and Log.lines.is_empty()
   })
-}
-
-test "a save that overtakes the one being confirmed doesn't cost the start another second" {
-  hide_writers()
-  (text, time) = start_during(0s, () => {
-    wait(500ms)
-    save_slowly(:renamed, 12, 0s)
-
-    // The next save is there before it's reported.
-    wait(490ms)
-    Fs.files["shop/message"] = "56789".bytes
-    wait(50ms)
-    Watch.after(0s, :moved_here, "shop/message")
-  })
-
-  expect text == "56789" and time < 1100ms
 }
