@@ -6,8 +6,9 @@ import subprocess
 import threading
 import time
 
-from fake_board import refuse_leases
-from shop import ROLES, Shop, frame
+from refusals import refuse_leases
+from shapes import frame
+from shop import ROLES, Shop
 
 
 @contextlib.contextmanager

@@ -6,13 +6,13 @@ import signal
 import time
 
 from fake_board import MAX_BYTES, MAX_PARTS, Sign, write
+from shapes import frame
 
-NUMERALS = [0x3F, 0x06, 0x5B, 0x4F, 0x66, 0x6D, 0x7D, 0x07, 0x7F, 0x6F, 0x77, 0x7C]
 PATH = "shop/message"
 
 
-def frame(numeral):
-    return [NUMERALS[numeral]] * 4
+def filled_with(numeral):
+    return frame(f"{numeral:X}" * 4)
 
 
 def in_place(text):
@@ -77,12 +77,12 @@ write(PATH, "0000")
 edits = [in_place, by_rename, slowly, then_backdate, by_hard_link, by_new_symlink, in_place,
          slowly, after_a_named_pipe, in_new_folder, touched_halfway]
 with Sign(PATH, 4) as sign:
-    sign.wait_for_frame(frame(0))
+    sign.wait_for_frame(filled_with(0))
     for numeral, edit in enumerate(edits, 1):
         edit(f"{numeral:X}" * 4)
-        sign.wait_for_frame(frame(numeral))
+        sign.wait_for_frame(filled_with(numeral))
     log = sign.stop(signal.SIGTERM)
-    assert sign.changes() == [frame(numeral) for numeral in range(len(edits) + 1)]
+    assert sign.changes() == [filled_with(numeral) for numeral in range(len(edits) + 1)]
     assert log.splitlines() == [
         f'refresher: "{PATH}": ' + "it's a pipe, a socket or a device that can't be used here, "
         "so the sign keeps its text",
@@ -105,9 +105,9 @@ with open(PATH, "w") as saving:
         sign.listen(1.5)
         saving.write("11")
         saving.close()
-        sign.wait_for_frame(frame(1))
+        sign.wait_for_frame(filled_with(1))
         assert sign.stop(signal.SIGTERM) == ""
-        assert sign.changes() == [frame(1)]
+        assert sign.changes() == [filled_with(1)]
 
 # Whatever the file is called, the watch sees a save. Without it, one takes over a second to appear.
 for name in b"caf\xe9", "café".encode(), b"[a]* \\\n":
@@ -118,7 +118,7 @@ for name in b"caf\xe9", "café".encode(), b"[a]* \\\n":
         for numeral in 1, 2, 3:
             write(name, str(numeral) * 4)
             start = time.monotonic()
-            sign.wait_for_frame(frame(numeral))
+            sign.wait_for_frame(filled_with(numeral))
             delays.append(time.monotonic() - start)
         assert min(delays) < 0.9, (name, delays)
 
@@ -130,8 +130,8 @@ with Sign(PATH, 4) as sign:
         in_place(str(count % 9) * 4)
         sign.listen([0, 0.0001, 0.001, 0.019, 0.021, 0.04][count % 6])
     in_place("9999")
-    sign.wait_for_frame(frame(9))
-    assert all(shown in [frame(numeral) for numeral in range(10)] for shown in sign.frames)
+    sign.wait_for_frame(filled_with(9))
+    assert all(shown in [filled_with(numeral) for numeral in range(10)] for shown in sign.frames)
 
 # The scan has to carry on while the longest texts are encoded.
 write("glyphs", "".join(f"{numeral}={str(numeral) * MAX_PARTS}\n" for numeral in range(1, 5)))
@@ -140,7 +140,7 @@ with Sign(PATH, 4, "--glyphs", "glyphs") as sign:
     start, frames_before = time.monotonic(), len(sign.frames)
     for numeral in range(1, 5):
         by_rename(str(numeral) * MAX_BYTES)
-        sign.wait_for_frame(frame(numeral))
+        sign.wait_for_frame(filled_with(numeral))
     seconds = time.monotonic() - start
     rate = (len(sign.frames) - frames_before) / seconds
     print(f"The longest text took {seconds / 4:.2f} s to appear, at {rate:.0f} frames a second")

@@ -4,22 +4,21 @@ import os
 import signal
 import time
 
-from fake_board import MAX_BYTES, MAX_PARTS, POINT, Sign, write
+from fake_board import MAX_BYTES, MAX_PARTS, Sign, write
+from shapes import frame
 
-SHAPES = {"1": 0x06, "2": 0x5B, "3": 0x4F, "4": 0x66, "5": 0x6D, "6": 0x7D, "7": 0x07, "8": 0x7F,
-          "9": 0x6F, "C": 0x39, "E": 0x79, "_": 0}
 FINISH = "--finish-scroll"
 HELD_BACK = "refresher: an edit is waiting for the scroll to finish\n"
 
 
 def frames(text, count=1):
-    return [[SHAPES[char] for char in text]] * count
+    return [frame(text)] * count
 
 
 def whole_pass(text):
-    ring = text + "___" + text
-    return [frame for at in range(len(text) + 3)
-            for frame in frames(ring[at:at + 4], 25 if at else 100)]
+    ring = text + "   " + text
+    return [shown for at in range(len(text) + 3)
+            for shown in frames(ring[at:at + 4], 25 if at else 100)]
 
 
 def start(message, *options):
@@ -44,16 +43,17 @@ def check(message, saves, expected, *options):
 
 PASS = whole_pass("123456")
 assert PASS == frames("1234", 100) + [
-    frame for text in "2345 3456 456_ 56__ 6___ ___1 __12 _123".split() for frame in frames(text, 25)]
+    frame(text) for text in ("2345", "3456", "456 ", "56  ", "6   ", "   1", "  12", " 123")
+    for _ in range(25)]
 
-check("123456", [(50, "message", "77")], PASS + frames("77__"))
+check("123456", [(50, "message", "77")], PASS + frames("77"))
 check("123456", [(50, "message", "77"), (120, "message", "88"), (200, "message", "987654")],
       PASS + frames("9876", 100) + frames("8765"))
-check("123456", [(350, "message", "77")], PASS * 2 + frames("77__"))
+check("123456", [(350, "message", "77")], PASS * 2 + frames("77"))
 check("123456", [(50, "message", "77"), (150, "message", "123456")], PASS * 2)
-check("123456", [(50, "message", "")], PASS + frames("____"))
+check("123456", [(50, "message", "")], PASS + frames(""))
 
-for later_saves, after in ([], "C234"), ([(150, "message", "€7")], "C7__"):
+for later_saves, after in ([], "C234"), ([(150, "message", "€7")], "C7"):
     write("glyphs", "€=E")
     check("€23456", [(50, "glyphs", "€=C"), *later_saves], whole_pass("E23456") + frames(after),
           "--glyphs", "glyphs")
@@ -62,20 +62,20 @@ for later_saves, after in ([], "C234"), ([(150, "message", "€7")], "C7__"):
 with start("123456") as sign:
     first_frames(sign, 50)
     write("message", "77")
-    sign.wait_for_frame(*frames("77__"))
-    assert sign.changes() == frames("1234") + frames("77__")
+    sign.wait_for_frame(frame("77"))
+    assert sign.changes() == frames("1234") + frames("77")
 
 # A text that stands still is replaced at once, and the new one's pass begins there.
 with start("12.34", FINISH) as sign:
     first_frames(sign, 120)
     write("message", "987654")
-    sign.wait_for_frame(*frames("9876"))
-    began = sign.frames.index(*frames("9876"))
+    sign.wait_for_frame(frame("9876"))
+    began = sign.frames.index(frame("9876"))
     assert began < 170
     first_frames(sign, began + 50)
     write("message", "55")
-    still = [SHAPES["1"], SHAPES["2"] | POINT, SHAPES["3"], SHAPES["4"]]
-    assert first_frames(sign, began + 301) == [still] * began + whole_pass("987654") + frames("55__")
+    assert first_frames(sign, began + 301) == (
+        frames("12.34", began) + whole_pass("987654") + frames("55"))
 
 # A stop doesn't wait for the pass.
 with start("123456", FINISH) as sign:

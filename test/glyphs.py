@@ -4,17 +4,13 @@ import signal
 import subprocess
 import time
 
-from fake_board import POINT, Sign, refuse_watches, write
+from fake_board import POINT, Sign, write
+from refusals import refuse_watches
+from shapes import frame
 
 SHOP = "é=E\n€=EUR\n,=.\nM={abef}{abcf}\n!={b}.\n"
 GLYPHS = "--glyphs", "glyphs"
-SHAPES = {"C": 0x39, "E": 0x79, "U": 0x3E, "R": 0x50, "5": 0x6D, "7": 0x07, "A": 0x77, "F": 0x71,
-          "c": 0x58, "1": 0x06, "2": 0x5B, "3": 0x4F, "4": 0x66, " ": 0}
 FOLLOWING = "refresher: following the glyph file again\n"
-
-
-def frame(text):
-    return [SHAPES[char] for char in text.ljust(4)]
 
 
 def start(message, definitions, digits, *options):
@@ -56,7 +52,7 @@ def still_frame(message, definitions, digits, *options):
 
 assert still_frame("Café 3,50 €", SHOP, 16) == still_frame("CafE 3.50 EUR", "", 16)
 assert still_frame("M!.", SHOP, 4) == [0x33, 0x27, 0x02 | POINT, POINT]
-assert still_frame("m", SHOP, 1) == [0x49]
+assert still_frame("m", SHOP, 1) == frame("≡", 1)
 assert still_frame("=-", "é=E\n\n=={g}\n", 2) == [0x40, 0x40]
 assert still_frame("1½:", "1={cb}\n½=1/2\n:={g}\n", 5, "--segments", "14") == [
     low | high << 7 for low, high in [(0x06, 0), (0x06, 0x08), (0, 0x18), (0x5B, 1), (0x40, 1)]]

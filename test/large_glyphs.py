@@ -6,8 +6,9 @@ import subprocess
 import time
 
 from fake_board import MAX_BYTES, MAX_PARTS, Sign, write
+from shapes import frame
 
-ONES, EIGHTS = [0x06] * 4, [0x7F] * 4
+ONES, EIGHTS = frame(1111), frame(8888)
 CHARS = [chr(code) for code in range(0x80, 0x110000)
          if code != 0xFFFD and not 0xD800 <= code < 0xE000]
 
@@ -30,9 +31,9 @@ with Sign("message", 4, "--glyphs", "glyphs") as sign:
     sign.wait_for_frame(ONES)
     sign.listen(2)
     start, frames_before = time.monotonic(), len(sign.frames)
-    for spelling, frame in [("{abcdefg}", EIGHTS), ("1", ONES)] * 2:
+    for spelling, shown in [("{abcdefg}", EIGHTS), ("1", ONES)] * 2:
         save_glyphs(spelling)
-        sign.wait_for_frame(frame)
+        sign.wait_for_frame(shown)
     seconds = time.monotonic() - start
     rate = (len(sign.frames) - frames_before) / seconds
     print(f"The largest glyph file took {seconds / 4:.2f} s to appear, at {rate:.0f} frames a second")

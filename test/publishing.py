@@ -4,7 +4,8 @@ import signal
 import sys
 import time
 
-from shop import ROLES, Shop, frame, side_by_side
+from shapes import frame
+from shop import ROLES, Shop, side_by_side
 
 EXCHANGE = "import ctypes; assert ctypes.CDLL(None).renameat2(-100, b't', -100, b'm', 2) == 0"
 WAYS = [

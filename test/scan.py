@@ -5,9 +5,13 @@ import signal
 import statistics
 import subprocess
 
-from fake_board import POINT, Sign, write
+from fake_board import Sign, write
+from shapes import frame
 
-ONE, TWO, THREE, SEVEN, BARS = 0x06, 0x5B, 0x4F, 0x07, 0x49
+
+def pairs(*texts):
+    return [frame(text, 2) for text in texts]
+
 
 # Digit 10's number is a line feed, which a terminal would change if it weren't raw. The board's
 # chatter mustn't be echoed, or pause the line, and Ctrl-Z mustn't pause the scan.
@@ -20,14 +24,13 @@ for stop in signal.SIGTERM, signal.SIGINT, signal.SIGHUP, signal.SIGQUIT:
         sign.wait_until(lambda: len(sign.frames) >= 50)
         assert sign.baud() == 115200
         assert sign.stop(stop) == ""
-        assert sign.changes() == [[ONE | POINT, SEVEN, BARS] + [0] * 9]
+        assert sign.changes() == [frame("1.7≡", 12)]
 
 write("message", "123")
 with Sign("message", 2, "--speed", "20", "--rate", "80") as sign:
     sign.wait_until(lambda: len(sign.frames) >= 80)
-    assert sign.changes()[:7] == [
-        [ONE, TWO], [TWO, THREE], [THREE, 0], [0, 0], [0, ONE], [ONE, TWO], [TWO, THREE]]
-    assert sign.frames[15:21] == [[ONE, TWO]] + [[TWO, THREE]] * 4 + [[THREE, 0]]
+    assert sign.changes()[:7] == pairs("12", "23", "3 ", "  ", " 1", "12", "23")
+    assert sign.frames[15:21] == pairs("12") + pairs("23") * 4 + pairs("3 ")
     period = statistics.median(b - a for a, b in zip(sign.times, sign.times[1:]))
     assert 0.010 < period < 0.016, f"a frame took {period} s, and not 1/80"
 
@@ -36,7 +39,7 @@ for speed, step in (7, 14), (8, 13), (6, 17), (60, 2):
     with Sign("message", 2, "--speed", str(speed)) as sign:
         sign.wait_until(lambda: len(sign.frames) > 5 * step)
         assert sign.frames[:5 * step + 1] == (
-            [[ONE, TWO]] * 4 * step + [[TWO, THREE]] * step + [[THREE, 0]]), speed
+            pairs("12") * 4 * step + pairs("23") * step + pairs("3 ")), speed
 
 write("message", "W" * 128)
 with Sign("message", 128, "--segments", "14", "--baud", "921600") as sign:
@@ -60,7 +63,7 @@ with Sign("message", 4, "--baud", "57600") as sign:
         assert second.stderr.read() == f'refresher: "{device}": ' + "it's busy\n"
     assert sign.baud() == 57600 and sign.is_reserved()
     assert sign.stop(signal.SIGTERM) == ""
-    assert sign.changes() == [[BARS] * 4]
+    assert sign.changes() == [frame("≡≡≡≡")]
 
 with Sign("message", 4) as sign:
     sign.wait_until(lambda: sign.frames)

@@ -6,13 +6,9 @@ import time
 from concurrent.futures import ThreadPoolExecutor
 
 from fake_board import Sign, write
+from shapes import frame
 
-NUMERALS = [0x3F, 0x06, 0x5B, 0x4F, 0x66, 0x6D, 0x7D, 0x07, 0x7F, 0x6F]
 ROLES = "message", "glyph"
-
-
-def frame(number):
-    return [NUMERALS[int(digit)] for digit in str(number)]
 
 
 class Shop:

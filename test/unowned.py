@@ -4,8 +4,9 @@ import signal
 import threading
 import time
 
-from fake_board import refuse_leases
-from shop import ROLES, Shop, frame, side_by_side
+from refusals import refuse_leases
+from shapes import frame
+from shop import ROLES, Shop, side_by_side
 
 WAYS = [("echo $text >t; mv t m", 0.5), ("echo $text >m", 1)]
 

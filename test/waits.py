@@ -5,17 +5,18 @@ import os
 import signal
 import time
 
-from fake_board import MAX_BYTES, Sign, refuse_watches, write
+from fake_board import MAX_BYTES, Sign, write
+from refusals import refuse_watches
+from shapes import frame
 
-ONES, TWOS, THREES, EIGHTS = ([glyph] * 4 for glyph in (0x06, 0x5B, 0x4F, 0x7F))
 BEING_WRITTEN = "refresher: the message file is still being written, so the sign keeps its text\n"
 FOLLOWING = "refresher: following the message file again\n"
 NO_WATCH = "refresher: the message file can't be watched, so it's being checked every second\n"
 
 
-def seconds_until_shown(sign, frame):
+def seconds_until_shown(sign, shown):
     start = time.monotonic()
-    sign.wait_for_frame(frame)
+    sign.wait_for_frame(shown)
     return time.monotonic() - start
 
 
@@ -34,14 +35,14 @@ def save_slowly(sign):
         assert sign.next_line() == BEING_WRITTEN
         assert 5 <= time.monotonic() - start <= 7
         saving.write("22")
-    assert seconds_until_shown(sign, TWOS) < 3
+    assert seconds_until_shown(sign, frame(2222)) < 3
     assert sign.next_line() == FOLLOWING
-    assert sign.changes() == [ONES, TWOS]
+    assert sign.changes() == [frame(1111), frame(2222)]
 
 
 write("message", "1111")
 with Sign("message", 4) as sign:
-    sign.wait_for_frame(ONES)
+    sign.wait_for_frame(frame(1111))
     save_slowly(sign)
 
     # With standard error full, the next report blocks. The scan goes on, and still stops in order.
@@ -51,25 +52,25 @@ with Sign("message", 4) as sign:
         sign.listen(6.5)
         assert frame_rate_during(sign, lambda: sign.listen(1)) > 50
         sign.stop(signal.SIGTERM)
-    assert sign.changes() == [ONES, TWOS]
+    assert sign.changes() == [frame(1111), frame(2222)]
 
 refuse_watches()
 write("message", "1111")
 with Sign("message", 4) as sign:
-    sign.wait_for_frame(ONES)
+    sign.wait_for_frame(frame(1111))
     assert sign.next_line() == NO_WATCH
     save_slowly(sign)
 
     write("draft", "3333")
     os.rename("draft", "message")
-    assert seconds_until_shown(sign, THREES) < 3
+    assert seconds_until_shown(sign, frame(3333)) < 3
 
     # The largest file is read again every second, and the scan has to carry on.
     write("draft", "8" * MAX_BYTES)
     os.rename("draft", "message")
-    seconds = seconds_until_shown(sign, EIGHTS)
+    seconds = seconds_until_shown(sign, frame(8888))
     rate = frame_rate_during(sign, lambda: sign.listen(3))
     print(f"With no watch, it took {seconds:.2f} s to appear, then {rate:.0f} frames a second")
     assert rate > 50
     assert sign.stop(signal.SIGTERM) == ""
-    assert sign.changes() == [ONES, TWOS, THREES, EIGHTS]
+    assert sign.changes() == [frame(1111), frame(2222), frame(3333), frame(8888)]
