@@ -40,12 +40,6 @@ def heavy_writing(shop, sign):
             writer.wait()
 
 
-def expect_in_three_seconds(sign, number):
-    start = time.monotonic()
-    sign.wait_for_frame(frame(number))
-    assert time.monotonic() - start < 3, f"{number} took {time.monotonic() - start:.1f} s"
-
-
 def save_beside_heavy_writing(role):
     shop = Shop(role)
     with shop.sign() as sign:
@@ -53,17 +47,17 @@ def save_beside_heavy_writing(role):
         with heavy_writing(shop, sign):
             sign.listen(2)
             shop.save("echo $text >m", 2222)
-            expect_in_three_seconds(sign, 2222)
+            sign.expect_soon(frame(2222))
 
             with open(shop.path, "w") as saving:
                 saving.write(f"{shop.prefix}33")
                 saving.flush()
                 sign.listen(2)
                 saving.write("44")
-            expect_in_three_seconds(sign, 3344)
+            sign.expect_soon(frame(3344))
 
             shop.save("echo $text >t; mv t m", 5555)
-            expect_in_three_seconds(sign, 5555)
+            sign.expect_soon(frame(5555))
         assert sign.stop(signal.SIGTERM) == ""
         assert sign.changes() == [frame(number) for number in (1111, 2222, 3344, 5555)]
 

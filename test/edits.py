@@ -3,7 +3,6 @@
 import os
 import shutil
 import signal
-import time
 
 from fake_board import MAX_BYTES, MAX_PARTS, Sign, write
 from shapes import frame
@@ -117,9 +116,7 @@ for name in b"caf\xe9", "café".encode(), b"[a]* \\\n":
         delays = []
         for numeral in 1, 2, 3:
             write(name, str(numeral) * 4)
-            start = time.monotonic()
-            sign.wait_for_frame(filled_with(numeral))
-            delays.append(time.monotonic() - start)
+            delays.append(sign.seconds_until(filled_with(numeral)))
         assert min(delays) < 0.9, (name, delays)
 
 # Saves that come close together race with the program's reads.
@@ -137,12 +134,8 @@ with Sign(PATH, 4) as sign:
 write("glyphs", "".join(f"{numeral}={str(numeral) * MAX_PARTS}\n" for numeral in range(1, 5)))
 with Sign(PATH, 4, "--glyphs", "glyphs") as sign:
     sign.listen(1.5)
-    start, frames_before = time.monotonic(), len(sign.frames)
-    for numeral in range(1, 5):
-        by_rename(str(numeral) * MAX_BYTES)
-        sign.wait_for_frame(filled_with(numeral))
-    seconds = time.monotonic() - start
-    rate = (len(sign.frames) - frames_before) / seconds
-    print(f"The longest text took {seconds / 4:.2f} s to appear, at {rate:.0f} frames a second")
-    assert rate > 50
+    with sign.steady_scan("Four of the longest texts"):
+        for numeral in range(1, 5):
+            by_rename(str(numeral) * MAX_BYTES)
+            sign.wait_for_frame(filled_with(numeral))
     assert sign.stop(signal.SIGTERM) == ""

@@ -1,4 +1,5 @@
 """A controller board on a pseudo-terminal, written from README.md's table of commands."""
+import contextlib
 import fcntl
 import os
 import select
@@ -86,6 +87,48 @@ class Sign:
 
     def wait_for_frame(self, frame):
         self.wait_until(lambda: self.frames[-1:] == [frame])
+
+    def first_frames(self, count):
+        self.wait_until(lambda: len(self.frames) >= count)
+        return self.frames[:count]
+
+    def wait_until_lit(self):
+        self.first_frames(1)
+
+    def expect_more_frames(self, count):
+        goal = len(self.frames) + count
+        self.wait_until(lambda: len(self.frames) >= goal or self.process.poll() is not None)
+        assert self.process.poll() is None, f"{self.process.returncode} with {self.anodes} on"
+
+    def seconds_until(self, frame):
+        start = time.monotonic()
+        self.wait_for_frame(frame)
+        return time.monotonic() - start
+
+    def expect_soon(self, frame):
+        """Checks that a save appears within the three seconds that README.md allows."""
+        seconds = self.seconds_until(frame)
+        assert seconds < 3, f"{frame} took {seconds:.1f} s"
+
+    @contextlib.contextmanager
+    def steady_scan(self, what):
+        """Checks that at least half of the usual frames are sent during the block."""
+        start, frames_before = time.monotonic(), len(self.frames)
+        yield
+        seconds = time.monotonic() - start
+        rate = (len(self.frames) - frames_before) / seconds
+        print(f"{what}: {seconds:.2f} s, at {rate:.0f} frames a second")
+        assert rate > 50
+
+    def block_log(self):
+        """Fills the program's standard error, so that its next report blocks."""
+        with open(f"/proc/{self.process.pid}/fd/2", "wb") as log:
+            log.write(b"." * fcntl.fcntl(log, fcntl.F_GETPIPE_SZ))
+
+    def expect_long_wait(self, report, since):
+        """Checks the next report, which has to come five to seven seconds after the edit."""
+        assert self.next_line() == report
+        assert 5 <= time.monotonic() - since <= 7
 
     def next_line(self):
         """Reads a byte at a time, since select wouldn't see a second line in Python's buffer."""

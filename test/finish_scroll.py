@@ -26,18 +26,13 @@ def start(message, *options):
     return Sign("message", 4, *options)
 
 
-def first_frames(sign, count):
-    sign.wait_until(lambda: len(sign.frames) >= count)
-    return sign.frames[:count]
-
-
 def check(message, saves, expected, *options):
     """Makes each save at about its frame, and expects these frames with nothing logged."""
     with start(message, FINISH, *options) as sign:
         for frame_number, path, text in saves:
-            first_frames(sign, frame_number)
+            sign.first_frames(frame_number)
             write(path, text)
-        assert first_frames(sign, len(expected)) == expected, (saves, sign.changes())
+        assert sign.first_frames(len(expected)) == expected, (saves, sign.changes())
         assert sign.stop(signal.SIGTERM) == ""
 
 
@@ -60,28 +55,28 @@ for later_saves, after in ([], "C234"), ([(150, "message", "€7")], "C7"):
 
 # Without the option, the new text appears before the old one has begun to scroll.
 with start("123456") as sign:
-    first_frames(sign, 50)
+    sign.first_frames(50)
     write("message", "77")
     sign.wait_for_frame(frame("77"))
     assert sign.changes() == frames("1234") + frames("77")
 
 # A text that stands still is replaced at once, and the new one's pass begins there.
 with start("12.34", FINISH) as sign:
-    first_frames(sign, 120)
+    sign.first_frames(120)
     write("message", "987654")
     sign.wait_for_frame(frame("9876"))
     began = sign.frames.index(frame("9876"))
     assert began < 170
-    first_frames(sign, began + 50)
+    sign.first_frames(began + 50)
     write("message", "55")
-    assert first_frames(sign, began + 301) == (
+    assert sign.first_frames(began + 301) == (
         frames("12.34", began) + whole_pass("987654") + frames("55"))
 
 # A stop doesn't wait for the pass.
 with start("123456", FINISH) as sign:
-    first_frames(sign, 50)
+    sign.first_frames(50)
     write("message", "77")
-    first_frames(sign, 120)
+    sign.first_frames(120)
     asked = time.monotonic()
     assert sign.stop(signal.SIGTERM) == ""
     assert time.monotonic() - asked < 0.5
@@ -93,12 +88,11 @@ write("glyphs", f"X={'8' * MAX_PARTS}\nY={'9' * MAX_PARTS}\n")
 write("draft", "X" * MAX_BYTES)
 write("later draft", "Y" * MAX_BYTES)
 with start(LONG, FINISH, "--glyphs", "glyphs") as sign:
-    first_frames(sign, 20)
+    sign.first_frames(20)
     saved = time.monotonic()
     os.rename("draft", "message")
-    first_frames(sign, 200)
+    sign.first_frames(200)
     os.rename("later draft", "message")
-    assert sign.next_line() == HELD_BACK
-    assert 5 <= time.monotonic() - saved <= 7
-    assert first_frames(sign, 801) == whole_pass(LONG) + frames("9999")
+    sign.expect_long_wait(HELD_BACK, saved)
+    assert sign.first_frames(801) == whole_pass(LONG) + frames("9999")
     assert sign.stop(signal.SIGTERM) == ""

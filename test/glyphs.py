@@ -39,11 +39,10 @@ def read_back(drawing, digits):
 def still_frame(message, definitions, digits, *options):
     """Returns the one frame of a text that fits, and checks that a preview leaves it alone."""
     with start(message, definitions, digits, *options) as sign:
-        sign.wait_until(lambda: sign.frames)
+        sign.wait_until_lit()
         _, drawing, _ = preview(sign)
         assert drawing.endswith(f" of {digits} digits: stands still\n")
-        goal = len(sign.frames) + 10
-        sign.wait_until(lambda: len(sign.frames) >= goal)
+        sign.expect_more_frames(10)
         assert sign.is_reserved() and sign.stop(signal.SIGTERM) == ""
         [shown] = sign.changes()
         assert options or read_back(drawing, digits) == shown
@@ -58,7 +57,7 @@ assert still_frame("1½:", "1={cb}\n½=1/2\n:={g}\n", 5, "--segments", "14") == 
     low | high << 7 for low, high in [(0x06, 0), (0x06, 0x08), (0, 0x18), (0x5B, 1), (0x40, 1)]]
 
 with start("OPEN", SHOP, 8) as sign:
-    sign.wait_until(lambda: sign.frames)
+    sign.wait_until_lit()
     exit_code, drawing, log = preview(sign)
     assert (exit_code, drawing.splitlines()[-1], log) == (0, "4 of 8 digits: stands still", "")
 
@@ -111,9 +110,9 @@ for has_watch in True, False:
             saving.flush()
             sign.listen(1)
             write("message", "€7")
-            assert sign.next_line() == (
-                "refresher: the glyph file is still being written, so the sign keeps its glyphs\n")
-            assert 5 <= time.monotonic() - began <= 7
+            sign.expect_long_wait(
+                "refresher: the glyph file is still being written, so the sign keeps its glyphs\n",
+                began)
             sign.listen(began + 10 - time.monotonic())
             saving.write("UR")
         sign.wait_for_frame(frame("EUR7"))

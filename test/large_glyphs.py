@@ -3,7 +3,6 @@
 import os
 import signal
 import subprocess
-import time
 
 from fake_board import MAX_BYTES, MAX_PARTS, Sign, write
 from shapes import frame
@@ -30,14 +29,10 @@ save_glyphs("1")
 with Sign("message", 4, "--glyphs", "glyphs") as sign:
     sign.wait_for_frame(ONES)
     sign.listen(2)
-    start, frames_before = time.monotonic(), len(sign.frames)
-    for spelling, shown in [("{abcdefg}", EIGHTS), ("1", ONES)] * 2:
-        save_glyphs(spelling)
-        sign.wait_for_frame(shown)
-    seconds = time.monotonic() - start
-    rate = (len(sign.frames) - frames_before) / seconds
-    print(f"The largest glyph file took {seconds / 4:.2f} s to appear, at {rate:.0f} frames a second")
-    assert rate > 50
+    with sign.steady_scan("Four of the largest glyph files"):
+        for spelling, shown in [("{abcdefg}", EIGHTS), ("1", ONES)] * 2:
+            save_glyphs(spelling)
+            sign.wait_for_frame(shown)
     assert sign.stop(signal.SIGTERM) == ""
     assert sign.changes() == [ONES, EIGHTS, ONES, EIGHTS, ONES]
 

@@ -23,8 +23,7 @@ for name, kept in ("m", "text"), ("g", "glyphs"):
         os.truncate("t", 30 << 30)
         os.rename("t", name)
         assert sign.next_line() == too_large(name, f", so the sign keeps its {kept}")
-        goal = len(sign.frames) + 50
-        sign.wait_until(lambda: len(sign.frames) >= goal)
+        sign.expect_more_frames(50)
         assert sign.stop(signal.SIGTERM) == "" and sign.changes() == [frame(1111)]
 
     with Sign("m", 4, *GLYPHS) as sign:

@@ -39,9 +39,8 @@ def link_to_open_file(role):
 
         saving.write("33")
         saving.close()
-        start = time.monotonic()
-        sign.wait_for_frame(frame(2233))
-        assert time.monotonic() - start < 3 and sign.changes() == [frame(1111), frame(2233)]
+        sign.expect_soon(frame(2233))
+        assert sign.changes() == [frame(1111), frame(2233)]
 
 
 side_by_side(link_to_open_file, [(role,) for role in ROLES])

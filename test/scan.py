@@ -18,17 +18,17 @@ def pairs(*texts):
 write("message", "1.7€\n")
 for stop in signal.SIGTERM, signal.SIGINT, signal.SIGHUP, signal.SIGQUIT:
     with Sign("message", 12) as sign:
-        sign.wait_until(lambda: sign.frames)
+        sign.wait_until_lit()
         os.write(sign.master, b"booting\x13\x03\n")
         sign.process.send_signal(signal.SIGTSTP)
-        sign.wait_until(lambda: len(sign.frames) >= 50)
+        sign.first_frames(50)
         assert sign.baud() == 115200
         assert sign.stop(stop) == ""
         assert sign.changes() == [frame("1.7≡", 12)]
 
 write("message", "123")
 with Sign("message", 2, "--speed", "20", "--rate", "80") as sign:
-    sign.wait_until(lambda: len(sign.frames) >= 80)
+    sign.first_frames(80)
     assert sign.changes()[:7] == pairs("12", "23", "3 ", "  ", " 1", "12", "23")
     assert sign.frames[15:21] == pairs("12") + pairs("23") * 4 + pairs("3 ")
     period = statistics.median(b - a for a, b in zip(sign.times, sign.times[1:]))
@@ -37,13 +37,12 @@ with Sign("message", 2, "--speed", "20", "--rate", "80") as sign:
 # At 100 frames a second, these steps would be 14.3, 12.5, 16.7 and 1.7 frames.
 for speed, step in (7, 14), (8, 13), (6, 17), (60, 2):
     with Sign("message", 2, "--speed", str(speed)) as sign:
-        sign.wait_until(lambda: len(sign.frames) > 5 * step)
-        assert sign.frames[:5 * step + 1] == (
+        assert sign.first_frames(5 * step + 1) == (
             pairs("12") * 4 * step + pairs("23") * step + pairs("3 ")), speed
 
 write("message", "W" * 128)
 with Sign("message", 128, "--segments", "14", "--baud", "921600") as sign:
-    sign.wait_until(lambda: len(sign.frames) >= 20)
+    sign.first_frames(20)
     assert sign.stop(signal.SIGTERM) == ""
     assert sign.changes() == [[0x2836] * 128]
 
@@ -51,7 +50,7 @@ with Sign("message", 128, "--segments", "14", "--baud", "921600") as sign:
 # The device stays reserved until the first copy stops.
 write("other", "2222")
 with Sign("message", 4, "--baud", "57600") as sign:
-    sign.wait_until(lambda: sign.frames)
+    sign.wait_until_lit()
     device = os.ttyname(sign.slave)
     with subprocess.Popen([os.environ["PROGRAM"], "other", "--device", device, "--digits", "4"],
                           stderr=subprocess.PIPE, text=True) as second:
@@ -66,7 +65,7 @@ with Sign("message", 4, "--baud", "57600") as sign:
     assert sign.changes() == [frame("≡≡≡≡")]
 
 with Sign("message", 4) as sign:
-    sign.wait_until(lambda: sign.frames)
+    sign.wait_until_lit()
     os.close(sign.master)
     assert sign.process.wait(30) == 1
     assert sign.process.stderr.read() == "refresher: the board is disconnected\n"

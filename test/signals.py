@@ -21,18 +21,16 @@ write("message", "1111")
 # Ending by SIGQUIT races with the runtime's own handling of it, so that's tried many times.
 for _ in range(50):
     with Sign("message", 4) as sign:
-        sign.wait_until(lambda: sign.frames)
+        sign.wait_until_lit()
         assert sign.stop(signal.SIGQUIT) == ""
 
 for number in sorted(signal.valid_signals() - UNCATCHABLE):
     with Sign("message", 4) as sign:
-        sign.wait_until(lambda: sign.frames)
+        sign.wait_until_lit()
         if number in STOPS:
             assert sign.stop(number) == ""
             continue
         sign.process.send_signal(number)
         sign.listen(0.05)
-        goal = len(sign.frames) + 5
-        sign.wait_until(lambda: len(sign.frames) >= goal or sign.process.poll() is not None)
-        assert sign.process.poll() is None, f"signal {number} ended it with {sign.anodes} on"
+        sign.expect_more_frames(5)
         assert sign.stop(signal.SIGTERM) == ""

@@ -1,6 +1,5 @@
 #!/usr/bin/env python3
 """Stops the built program while something holds it up, and sends it more stop signals meanwhile."""
-import fcntl
 import itertools
 import os
 import resource
@@ -15,7 +14,7 @@ STOPS = SIGINT, SIGTERM, SIGHUP, SIGQUIT, SIGXCPU
 
 
 def stall(sign):
-    sign.wait_until(lambda: sign.frames)
+    sign.wait_until_lit()
     termios.tcflow(sign.slave, termios.TCOOFF)
     sign.listen(0.2)
 
@@ -74,9 +73,8 @@ for first in STOPS:
 for first in SIGINT, SIGXCPU:
     write("doomed", "1111")
     with Sign("doomed", 4) as sign:
-        sign.wait_until(lambda: sign.frames)
-        with open(f"/proc/{sign.process.pid}/fd/2", "wb") as log:
-            log.write(b"." * fcntl.fcntl(log, fcntl.F_GETPIPE_SZ))
+        sign.wait_until_lit()
+        sign.block_log()
         os.remove("doomed")
         sign.listen(3)
         asked = time.monotonic()
@@ -91,7 +89,7 @@ for ignored in STOPS:
     usual = signal.signal(ignored, signal.SIG_IGN)
     with Sign("message", 4) as sign:
         signal.signal(ignored, usual)
-        sign.wait_until(lambda: sign.frames)
+        sign.wait_until_lit()
         sign.process.send_signal(ignored)
         sign.listen(0.2)
         log = sign.stop(SIGINT if ignored == SIGTERM else SIGTERM)

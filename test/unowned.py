@@ -32,7 +32,7 @@ def start_beside_script(role, way, period):
 
         start = time.monotonic()
         with shop.sign() as sign:
-            sign.wait_until(lambda: sign.frames)
+            sign.wait_until_lit()
             assert time.monotonic() - start < 3, way
             sign.wait_until(lambda: len(sign.changes()) >= 5)
             sign.stop(signal.SIGTERM)
