@@ -8,7 +8,7 @@ import time
 
 from refusals import refuse_leases
 from shapes import frame
-from shop import ROLES, Shop
+from shop import ROLES, NumberShop
 
 
 @contextlib.contextmanager
@@ -41,7 +41,7 @@ def heavy_writing(shop, sign):
 
 
 def save_beside_heavy_writing(role):
-    shop = Shop(role)
+    shop = NumberShop(role)
     with shop.sign() as sign:
         sign.wait_for_frame(frame(1111))
         with heavy_writing(shop, sign):
@@ -49,9 +49,7 @@ def save_beside_heavy_writing(role):
             shop.save("echo $text >m", 2222)
             sign.expect_soon(frame(2222))
 
-            with open(shop.path, "w") as saving:
-                saving.write(f"{shop.prefix}33")
-                saving.flush()
+            with shop.begin_save("m", f"{shop.prefix}33") as saving:
                 sign.listen(2)
                 saving.write("44")
             sign.expect_soon(frame(3344))

@@ -4,10 +4,13 @@ import os
 import shutil
 import signal
 
-from fake_board import MAX_BYTES, MAX_PARTS, Sign, write
+import reports
 from shapes import frame
+from shop import MAX_BYTES, MAX_PARTS, Shop
 
-PATH = "shop/message"
+NAME = "texts/message"
+shop = Shop("0000", message_name=NAME)
+PATH = shop.path(NAME)
 
 
 def filled_with(numeral):
@@ -15,12 +18,11 @@ def filled_with(numeral):
 
 
 def in_place(text):
-    write(PATH, text)
+    shop.write(NAME, text)
 
 
 def by_rename(text):
-    write("shop/draft", text)
-    os.rename("shop/draft", PATH)
+    shop.replace(NAME, text)
 
 
 def slowly(text):
@@ -32,29 +34,27 @@ def slowly(text):
 
 
 def touched_halfway(text):
-    with open(PATH, "w") as file:
-        file.write(text[:2])
-        file.flush()
+    with shop.begin_save(NAME, text[:2]) as file:
         open(PATH, "a").close()
         sign.listen(0.3)
         file.write(text[2:])
 
 
 def then_backdate(text):
-    write(PATH, text)
+    shop.write(NAME, text)
     os.utime(PATH, (0, 0))
 
 
 def by_hard_link(text):
-    write("draft", text)
+    shop.write("draft", text)
     os.remove(PATH)
-    os.link("draft", PATH)
+    os.link(shop.path("draft"), PATH)
 
 
 def by_new_symlink(text):
-    write("elsewhere", text)
-    os.symlink("../elsewhere", "shop/link")
-    os.rename("shop/link", PATH)
+    shop.write("elsewhere", text)
+    os.symlink("../elsewhere", shop.path("texts/link"))
+    shop.rename("texts/link", NAME)
 
 
 def after_a_named_pipe(text):
@@ -65,42 +65,35 @@ def after_a_named_pipe(text):
 
 
 def in_new_folder(text):
-    shutil.rmtree("shop")
+    shutil.rmtree(shop.path("texts"))
     sign.listen(3)
-    os.mkdir("shop")
-    write(PATH, text)
+    shop.create(NAME, text)
 
 
-os.mkdir("shop")
-write(PATH, "0000")
 edits = [in_place, by_rename, slowly, then_backdate, by_hard_link, by_new_symlink, in_place,
          slowly, after_a_named_pipe, in_new_folder, touched_halfway]
-with Sign(PATH, 4) as sign:
+with shop.sign() as sign:
     sign.wait_for_frame(filled_with(0))
     for numeral, edit in enumerate(edits, 1):
         edit(f"{numeral:X}" * 4)
         sign.wait_for_frame(filled_with(numeral))
     log = sign.stop(signal.SIGTERM)
     assert sign.changes() == [filled_with(numeral) for numeral in range(len(edits) + 1)]
-    assert log.splitlines() == [
-        f'refresher: "{PATH}": ' + "it's a pipe, a socket or a device that can't be used here, "
-        "so the sign keeps its text",
-        "refresher: following the message file again",
-        f'refresher: "{PATH}": no such file or folder, so the sign keeps its text',
-        "refresher: following the message file again",
-    ], log
+    assert log == "".join([
+        reports.problem(f'"{NAME}": it\'s a pipe, a socket or a device that can\'t be used here'),
+        reports.following(),
+        reports.problem(f'"{NAME}": no such file or folder'),
+        reports.following(),
+    ]), log
 
 # A save is under way when the program starts, or when it's interrupted before it has shown anything.
-WAITING = "refresher: waiting for a save of the message file to finish\n"
-with open(PATH, "w") as saving:
-    saving.write("11")
-    saving.flush()
-    with Sign(PATH, 4) as sign:
-        assert sign.process.stderr.readline() == WAITING
+with shop.begin_save(NAME, "11") as saving:
+    with shop.sign() as sign:
+        assert sign.process.stderr.readline() == reports.WAITING_TO_START
         sign.anodes.clear()  # The board has turned off what an earlier run left on.
         assert sign.stop(signal.SIGTERM) == "" and not sign.frames
-    with Sign(PATH, 4) as sign:
-        assert sign.process.stderr.readline() == WAITING
+    with shop.sign() as sign:
+        assert sign.process.stderr.readline() == reports.WAITING_TO_START
         sign.listen(1.5)
         saving.write("11")
         saving.close()
@@ -109,19 +102,19 @@ with open(PATH, "w") as saving:
         assert sign.changes() == [filled_with(1)]
 
 # Whatever the file is called, the watch sees a save. Without it, one takes over a second to appear.
-for name in b"caf\xe9", "café".encode(), b"[a]* \\\n":
-    write(name, "0000")
-    with Sign(name, 4) as sign:
+for name in os.fsdecode(b"caf\xe9"), "café", "[a]* \\\n":
+    odd_shop = Shop("0000", message_name=name)
+    with odd_shop.sign() as sign:
         sign.listen(1.5)
         delays = []
         for numeral in 1, 2, 3:
-            write(name, str(numeral) * 4)
+            odd_shop.write(name, str(numeral) * 4)
             delays.append(sign.seconds_until(filled_with(numeral)))
         assert min(delays) < 0.9, (name, delays)
 
 # Saves that come close together race with the program's reads.
-write(PATH, "0000")
-with Sign(PATH, 4) as sign:
+shop.write(NAME, "0000")
+with shop.sign() as sign:
     sign.listen(1.5)
     for count in range(300):
         in_place(str(count % 9) * 4)
@@ -131,11 +124,11 @@ with Sign(PATH, 4) as sign:
     assert all(shown in [filled_with(numeral) for numeral in range(10)] for shown in sign.frames)
 
 # The scan has to carry on while the longest texts are encoded.
-write("glyphs", "".join(f"{numeral}={str(numeral) * MAX_PARTS}\n" for numeral in range(1, 5)))
-with Sign(PATH, 4, "--glyphs", "glyphs") as sign:
+shop = Shop("9999", "".join(f"{numeral}={numeral * MAX_PARTS}\n" for numeral in "1234"))
+with shop.sign() as sign:
     sign.listen(1.5)
     with sign.steady_scan("Four of the longest texts"):
-        for numeral in range(1, 5):
-            by_rename(str(numeral) * MAX_BYTES)
-            sign.wait_for_frame(filled_with(numeral))
+        for numeral in "1234":
+            shop.replace("m", numeral * MAX_BYTES)
+            sign.wait_for_frame(frame(numeral * 4))
     assert sign.stop(signal.SIGTERM) == ""

@@ -6,19 +6,18 @@ import select
 import struct
 import subprocess
 import time
+from concurrent.futures import ThreadPoolExecutor
 from signal import SIGXCPU
 
 POINT = 1 << 14
 TCGETS2 = 0x802C542A
 TIOCGEXCL = 0x80045440
-MAX_BYTES = 100_000
-MAX_PARTS = 128
 
 
 class Sign:
     """Runs the program against a board that checks every command, and keeps the frames."""
 
-    def __init__(self, message, digits, *options):
+    def __init__(self, command, folder, digits, *options):
         self.master, self.slave = os.openpty()
         self.digits = digits
         self.unread = b""
@@ -27,10 +26,9 @@ class Sign:
         self.partial = []
         self.frames = []
         self.times = []
-        self.process = subprocess.Popen(
-            [os.environ["PROGRAM"], message, "--device", os.ttyname(self.slave),
-             "--digits", str(digits), *options],
-            stderr=subprocess.PIPE, text=True, process_group=0)
+        self.options = ["--device", os.ttyname(self.slave), "--digits", str(digits), *options]
+        self.process = subprocess.Popen([*command, *self.options], cwd=folder,
+                                        stderr=subprocess.PIPE, text=True, process_group=0)
 
     def __enter__(self):
         return self
@@ -84,6 +82,13 @@ class Sign:
         while not is_done():
             assert time.monotonic() < end, f"gave up at {self.frames[-1:]}"
             self.listen(0.01)
+
+    def listen_during(self, action):
+        """Returns the action's result. A board that wasn't read meanwhile would count as lost."""
+        with ThreadPoolExecutor(1) as pool:
+            outcome = pool.submit(action)
+            self.wait_until(outcome.done)
+            return outcome.result()
 
     def wait_for_frame(self, frame):
         self.wait_until(lambda: self.frames[-1:] == [frame])
@@ -159,8 +164,3 @@ class Sign:
 
 def ending(signal):
     return 152 if signal == SIGXCPU else -signal
-
-
-def write(path, text):
-    with open(path, "w", encoding="utf-8") as file:
-        file.write(text)

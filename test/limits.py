@@ -2,58 +2,54 @@
 """Gives the built program files and spellings that are at its limits, and far beyond them."""
 import os
 import signal
-import subprocess
 
-from fake_board import Sign, write
+import reports
 from shapes import frame
-
-GLYPHS = "--glyphs", "g"
-
-
-def too_large(name, ending=""):
-    return f'refresher: "{name}": it\'s larger than 100,000 bytes{ending}\n'
+from shop import Shop
 
 
-for name, kept in ("m", "text"), ("g", "glyphs"):
-    write("m", "1111")
-    write("g", "")
-    with Sign("m", 4, *GLYPHS) as sign:
+def too_large(name):
+    return f'"{name}": it\'s larger than 100,000 bytes'
+
+
+for name, role in ("m", "message"), ("g", "glyph"):
+    shop = Shop("1111", "")
+    with shop.sign() as sign:
         sign.wait_for_frame(frame(1111))
-        write("t", "")
-        os.truncate("t", 30 << 30)
-        os.rename("t", name)
-        assert sign.next_line() == too_large(name, f", so the sign keeps its {kept}")
+        shop.run(f"truncate -s 30G t; mv t {name}")
+        assert sign.next_line() == reports.problem(too_large(name), role)
         sign.expect_more_frames(50)
         assert sign.stop(signal.SIGTERM) == "" and sign.changes() == [frame(1111)]
 
-    with Sign("m", 4, *GLYPHS) as sign:
-        assert sign.process.wait(30) == 1 and sign.process.stderr.read() == too_large(name)
+    refusal = f"refresher: {too_large(name)}\n"
+    with shop.sign() as sign:
+        assert sign.process.wait(30) == 1 and sign.process.stderr.read() == refusal
         sign.listen(0.1)
         assert sign.anodes == {0} and not sign.frames and sign.baud() != 115200
-        preview = subprocess.run([*sign.process.args, "--preview"], capture_output=True, text=True)
-        assert (preview.returncode, preview.stdout, preview.stderr) == (1, "", too_large(name))
-    os.remove(name)
+        preview = shop.preview(*sign.options)
+        assert (preview.returncode, preview.stdout, preview.stderr) == (1, "", refusal)
+    os.remove(shop.path(name))
 
-write("m", "1111")
-with Sign("m", 4) as sign:
+shop = Shop()
+with shop.sign() as sign:
     sign.wait_for_frame(frame(1111))
-    write("m", "2" * 100_000)
+    shop.write("m", "2" * 100_000)
     sign.wait_for_frame(frame(2222))
-    write("m", "3" * 100_000 + "\n")
-    assert sign.next_line() == too_large("m", ", so the sign keeps its text")
+    shop.write("m", "3" * 100_000 + "\n")
+    assert sign.next_line() == reports.problem(too_large("m"))
     sign.listen(8)
-    write("m", "4444")
+    shop.write("m", "4444")
     sign.wait_for_frame(frame(4444))
-    assert sign.next_line() == "refresher: following the message file again\n"
-    assert sign.stop(signal.SIGTERM) == "" and sign.changes() == [frame(1111), frame(2222), frame(4444)]
+    assert sign.next_line() == reports.following()
+    assert sign.stop(signal.SIGTERM) == ""
+    assert sign.changes() == [frame(1111), frame(2222), frame(4444)]
 
-write("m", "X" * 100_000)
-write("g", "X=" + "8" * 128)
-with Sign("m", 4, *GLYPHS) as sign:
+shop = Shop("X" * 100_000, "X=" + "8" * 128)
+with shop.sign() as sign:
     sign.wait_for_frame(frame(8888))
-    write("g", "X=" + "9" * 129)
-    assert sign.next_line() == ('refresher: "g" line 1: the spelling has more than 128 parts, '
-                                "so the sign keeps its glyphs\n")
-    write("g", "X=" + "9" * 50_000)
+    shop.write("g", "X=" + "9" * 129)
+    assert sign.next_line() == reports.problem(
+        '"g" line 1: the spelling has more than 128 parts', "glyph")
+    shop.write("g", "X=" + "9" * 50_000)
     sign.listen(1)
     assert sign.stop(signal.SIGTERM) == "" and sign.changes() == [frame(8888)]

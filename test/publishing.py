@@ -4,8 +4,9 @@ import signal
 import sys
 import time
 
+import reports
 from shapes import frame
-from shop import ROLES, Shop, side_by_side
+from shop import ROLES, NumberShop, side_by_side
 
 EXCHANGE = "import ctypes; assert ctypes.CDLL(None).renameat2(-100, b't', -100, b'm', 2) == 0"
 WAYS = [
@@ -17,24 +18,38 @@ WAYS = [
 ]
 
 
+def count_along(shop, sign, way, period, numbers):
+    """Saves each number, and checks that the sign is never three seconds behind."""
+    start, replaced_at = time.monotonic(), {}
+    for index, number in enumerate(numbers):
+        sign.listen(start + index * period - time.monotonic())
+        replaced_at[number - 1 if index else 1111] = time.monotonic()
+        shop.save(way, number)
+    sign.wait_for_frame(frame(numbers[-1]))
+
+    whole = {tuple(frame(number)): number for number in [1111, *numbers]}
+    shown = [whole[tuple(glyphs)] for glyphs in sign.frames]
+    assert shown == sorted(shown), way
+    for number, at in zip(shown, sign.times):
+        assert at - replaced_at.get(number, at) <= 3, f"{number} stayed up under: {way}"
+
+
 def publish(role, name, way):
-    shop = Shop(role, name)
+    shop = NumberShop(role, name)
     with shop.sign() as sign:
         sign.wait_for_frame(frame(1111))
-        shop.count_along(sign, way, 1, range(2001, 2013))
+        count_along(shop, sign, way, 1, range(2001, 2013))
         assert sign.stop(signal.SIGTERM) == "", way
 
 
 def link_to_open_file(role):
-    shop = Shop(role)
-    shop.save("mv m first; ln -s first m", 0)
-    with shop.sign() as sign, open(f"{shop.folder}/second", "w") as saving:
+    shop = NumberShop(role)
+    shop.run("mv m first; ln -s first m")
+    with shop.sign() as sign, shop.begin_save("second", f"{shop.prefix}22") as saving:
         sign.wait_for_frame(frame(1111))
-        saving.write(f"{shop.prefix}22")
-        saving.flush()
         start = time.monotonic()
-        shop.save("ln -sfn second m", 0)
-        assert f"the {role} file is still being written" in sign.next_line()
+        shop.run("ln -sfn second m")
+        assert sign.next_line() == reports.being_written(role)
         assert time.monotonic() - start < 7
 
         saving.write("33")

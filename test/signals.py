@@ -3,7 +3,7 @@
 import resource
 import signal
 
-from fake_board import Sign, write
+from shop import Shop
 
 
 def named(names):
@@ -16,16 +16,16 @@ STOPS = named("INT TERM HUP QUIT XCPU")
 
 
 resource.setrlimit(resource.RLIMIT_CORE, (0, 0))
-write("message", "1111")
+shop = Shop()
 
 # Ending by SIGQUIT races with the runtime's own handling of it, so that's tried many times.
 for _ in range(50):
-    with Sign("message", 4) as sign:
+    with shop.sign() as sign:
         sign.wait_until_lit()
         assert sign.stop(signal.SIGQUIT) == ""
 
 for number in sorted(signal.valid_signals() - UNCATCHABLE):
-    with Sign("message", 4) as sign:
+    with shop.sign() as sign:
         sign.wait_until_lit()
         if number in STOPS:
             assert sign.stop(number) == ""

@@ -8,7 +8,9 @@ import termios
 import time
 from signal import SIGHUP, SIGINT, SIGQUIT, SIGTERM, SIGXCPU
 
-from fake_board import Sign, ending, write
+import reports
+from fake_board import ending
+from shop import Shop
 
 STOPS = SIGINT, SIGTERM, SIGHUP, SIGQUIT, SIGXCPU
 
@@ -30,9 +32,9 @@ def hail(sign, seconds):
 
 
 resource.setrlimit(resource.RLIMIT_CORE, (0, 0))
-write("message", "1111")
+shop = Shop()
 for second in SIGINT, SIGTERM:
-    with Sign("message", 4) as sign:
+    with shop.sign() as sign:
         stall(sign)
         sign.process.send_signal(SIGINT)
         sign.listen(0.5)
@@ -41,7 +43,7 @@ for second in SIGINT, SIGTERM:
         termios.tcflow(sign.slave, termios.TCOON)
         assert sign.expect_stop(SIGINT) == ""
 
-    with Sign("message", 4) as sign:
+    with shop.sign() as sign:
         stall(sign)
         asked = time.monotonic()
         sign.process.send_signal(SIGINT)
@@ -53,7 +55,7 @@ for second in SIGINT, SIGTERM:
 
 # Whichever signal is first decides how the program ends, whatever follows it up to the last moment.
 for first in STOPS:
-    with Sign("message", 4) as sign:
+    with shop.sign() as sign:
         stall(sign)
         sign.process.send_signal(first)
         sign.listen(0.1)
@@ -62,8 +64,8 @@ for first in STOPS:
         hail(sign, 10)
         assert sign.expect_stop(first) == ""
 
-    with open("message", "a"), Sign("message", 4) as sign:
-        assert "waiting for a save" in sign.next_line()
+    with open(shop.path("m"), "a"), shop.sign() as sign:
+        assert sign.next_line() == reports.WAITING_TO_START
         sign.process.send_signal(first)
         sign.listen(0.1)
         hail(sign, 10)
@@ -71,11 +73,11 @@ for first in STOPS:
 
 # A report that can't be written holds up the end for five seconds, no more and no less.
 for first in SIGINT, SIGXCPU:
-    write("doomed", "1111")
-    with Sign("doomed", 4) as sign:
+    doomed = Shop()
+    with doomed.sign() as sign:
         sign.wait_until_lit()
         sign.block_log()
-        os.remove("doomed")
+        os.remove(doomed.path("m"))
         sign.listen(3)
         asked = time.monotonic()
         sign.process.send_signal(first)
@@ -87,7 +89,7 @@ for first in SIGINT, SIGXCPU:
 # A signal that the program was started to ignore, as by nohup or a script's &, doesn't stop it.
 for ignored in STOPS:
     usual = signal.signal(ignored, signal.SIG_IGN)
-    with Sign("message", 4) as sign:
+    with shop.sign() as sign:
         signal.signal(ignored, usual)
         sign.wait_until_lit()
         sign.process.send_signal(ignored)

@@ -6,7 +6,7 @@ import time
 
 from refusals import refuse_leases
 from shapes import frame
-from shop import ROLES, Shop, side_by_side
+from shop import ROLES, NumberShop, Shop, side_by_side
 
 WAYS = [("echo $text >t; mv t m", 0.5), ("echo $text >m", 1)]
 
@@ -20,14 +20,14 @@ def keep_saving(shop, way, period, is_over):
 
 
 def start_beside_script(role, way, period):
-    shop = Shop(role)
+    shop = NumberShop(role)
     shop.save(way, 2001)
     is_over = threading.Event()
     script = threading.Thread(target=keep_saving, args=(shop, way, period, is_over))
     script.start()
     try:
         start = time.monotonic()
-        drawn = shop.preview()
+        drawn = shop.preview("--digits", "4")
         assert time.monotonic() - start < 3 and drawn.returncode == 0, way
 
         start = time.monotonic()
@@ -45,13 +45,7 @@ def start_beside_script(role, way, period):
     return drawn.stdout
 
 
-def drawing(number):
-    shop = Shop("message")
-    shop.save("echo $text >m", number)
-    return shop.preview().stdout
-
-
-drawings = [drawing(number) for number in range(2001, 2008)]
+drawings = [Shop(f"{number}\n").preview("--digits", "4").stdout for number in range(2001, 2008)]
 refuse_leases()
 for drawn in side_by_side(start_beside_script, [(role, *way) for role in ROLES for way in WAYS]):
     assert drawn in drawings

@@ -1,39 +1,33 @@
 #!/usr/bin/env python3
 """Checks what the built program says of a save that's held up, with a watch and without one."""
-import os
 import signal
 import time
 
-from fake_board import MAX_BYTES, Sign, write
+import reports
 from refusals import refuse_watches
 from shapes import frame
-
-BEING_WRITTEN = "refresher: the message file is still being written, so the sign keeps its text\n"
-FOLLOWING = "refresher: following the message file again\n"
-NO_WATCH = "refresher: the message file can't be watched, so it's being checked every second\n"
+from shop import MAX_BYTES, Shop
 
 
-def save_slowly(sign):
+def save_slowly(shop, sign):
     """Saves 2222 over 1111, and stops halfway until that's reported."""
     start = time.monotonic()
-    with open("message", "w") as saving:
-        saving.write("22")
-        saving.flush()
-        sign.expect_long_wait(BEING_WRITTEN, start)
+    with shop.begin_save("m", "22") as saving:
+        sign.expect_long_wait(reports.being_written(), start)
         saving.write("22")
     sign.expect_soon(frame(2222))
-    assert sign.next_line() == FOLLOWING
+    assert sign.next_line() == reports.following()
     assert sign.changes() == [frame(1111), frame(2222)]
 
 
-write("message", "1111")
-with Sign("message", 4) as sign:
+shop = Shop()
+with shop.sign() as sign:
     sign.wait_for_frame(frame(1111))
-    save_slowly(sign)
+    save_slowly(shop, sign)
 
     # With standard error full, the next report blocks. The scan goes on, and still stops in order.
     sign.block_log()
-    with open("message", "w"):
+    with shop.begin_save("m", ""):
         sign.listen(6.5)
         with sign.steady_scan("A blocked report"):
             sign.listen(1)
@@ -41,19 +35,17 @@ with Sign("message", 4) as sign:
     assert sign.changes() == [frame(1111), frame(2222)]
 
 refuse_watches()
-write("message", "1111")
-with Sign("message", 4) as sign:
+shop = Shop()
+with shop.sign() as sign:
     sign.wait_for_frame(frame(1111))
-    assert sign.next_line() == NO_WATCH
-    save_slowly(sign)
+    assert sign.next_line() == reports.no_watch()
+    save_slowly(shop, sign)
 
-    write("draft", "3333")
-    os.rename("draft", "message")
+    shop.replace("m", "3333")
     sign.expect_soon(frame(3333))
 
     # The largest file is read again every second, and the scan has to carry on.
-    write("draft", "8" * MAX_BYTES)
-    os.rename("draft", "message")
+    shop.replace("m", "8" * MAX_BYTES)
     sign.wait_for_frame(frame(8888))
     with sign.steady_scan("The largest file with no watch"):
         sign.listen(3)
