@@ -6,7 +6,7 @@ import signal
 
 import reports
 from shapes import frame
-from shop import MAX_BYTES, MAX_PARTS, Shop
+from shop import Shop
 
 NAME = "texts/message"
 shop = Shop("0000", message_name=NAME)
@@ -86,21 +86,6 @@ with shop.sign() as sign:
         reports.following(),
     ]), log
 
-# A save is under way when the program starts, or when it's interrupted before it has shown anything.
-with shop.begin_save(NAME, "11") as saving:
-    with shop.sign() as sign:
-        assert sign.process.stderr.readline() == reports.WAITING_TO_START
-        sign.anodes.clear()  # The board has turned off what an earlier run left on.
-        assert sign.stop(signal.SIGTERM) == "" and not sign.frames
-    with shop.sign() as sign:
-        assert sign.process.stderr.readline() == reports.WAITING_TO_START
-        sign.listen(1.5)
-        saving.write("11")
-        saving.close()
-        sign.wait_for_frame(filled_with(1))
-        assert sign.stop(signal.SIGTERM) == ""
-        assert sign.changes() == [filled_with(1)]
-
 # Whatever the file is called, the watch sees a save. Without it, one takes over a second to appear.
 for name in os.fsdecode(b"caf\xe9"), "café", "[a]* \\\n":
     odd_shop = Shop("0000", message_name=name)
@@ -122,13 +107,3 @@ with shop.sign() as sign:
     in_place("9999")
     sign.wait_for_frame(filled_with(9))
     assert all(shown in [filled_with(numeral) for numeral in range(10)] for shown in sign.frames)
-
-# The scan has to carry on while the longest texts are encoded.
-shop = Shop("9999", "".join(f"{numeral}={numeral * MAX_PARTS}\n" for numeral in "1234"))
-with shop.sign() as sign:
-    sign.listen(1.5)
-    with sign.steady_scan("Four of the longest texts"):
-        for numeral in "1234":
-            shop.replace("m", numeral * MAX_BYTES)
-            sign.wait_for_frame(frame(numeral * 4))
-    assert sign.stop(signal.SIGTERM) == ""

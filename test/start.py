@@ -1,9 +1,10 @@
 #!/usr/bin/env python3
-"""Starts the built program while a script keeps saving, where Linux won't say who's writing."""
+"""Starts the built program while its files are being saved."""
 import signal
 import threading
 import time
 
+import reports
 from refusals import refuse_leases
 from shapes import frame
 from shop import ROLES, NumberShop, Shop, side_by_side
@@ -45,6 +46,23 @@ def start_beside_script(role, way, period):
     return drawn.stdout
 
 
+# A save is under way when the program starts, or when it's stopped before it has shown anything.
+shop = Shop()
+with shop.begin_save("m", "11") as saving:
+    with shop.sign() as sign:
+        assert sign.process.stderr.readline() == reports.WAITING_TO_START
+        sign.anodes.clear()  # The board has turned off what an earlier run left on.
+        assert sign.stop(signal.SIGTERM) == "" and not sign.frames
+    with shop.sign() as sign:
+        assert sign.process.stderr.readline() == reports.WAITING_TO_START
+        sign.listen(1.5)
+        saving.write("11")
+        saving.close()
+        sign.wait_for_frame(frame(1111))
+        assert sign.stop(signal.SIGTERM) == ""
+        assert sign.changes() == [frame(1111)]
+
+# From here on, Linux won't say who's writing.
 drawings = [Shop(f"{number}\n").preview("--digits", "4").stdout for number in range(2001, 2008)]
 refuse_leases()
 for drawn in side_by_side(start_beside_script, [(role, *way) for role in ROLES for way in WAYS]):

@@ -1,5 +1,5 @@
 #!/usr/bin/env python3
-"""Gives the built program the largest glyph files and texts, and previews nearly all of Unicode."""
+"""Checks that the largest inputs leave the scan steady, and previews nearly all of Unicode."""
 import signal
 
 from shapes import frame
@@ -20,7 +20,17 @@ def largest_glyph_file(spelling):
     return as_much_as_fits(lines).rpartition("\n")[0]
 
 
-# The scan has to carry on while the glyph file is read, and the text is spelled again.
+# The scan has to carry on while the longest texts are encoded.
+shop = Shop("9999", "".join(f"{numeral}={numeral * MAX_PARTS}\n" for numeral in "1234"))
+with shop.sign() as sign:
+    sign.listen(1.5)
+    with sign.steady_scan("Four of the longest texts"):
+        for numeral in "1234":
+            shop.replace("m", numeral * MAX_BYTES)
+            sign.wait_for_frame(frame(numeral * 4))
+    assert sign.stop(signal.SIGTERM) == ""
+
+# It also has to while the glyph file is read, and the text is spelled again.
 shop = Shop("X" * MAX_BYTES, largest_glyph_file("1"))
 with shop.sign() as sign:
     sign.wait_for_frame(ONES)

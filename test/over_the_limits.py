@@ -1,5 +1,5 @@
 #!/usr/bin/env python3
-"""Gives the built program files and spellings that are at its limits, and far beyond them."""
+"""Checks that the built program takes files and spellings up to its limits, and no larger."""
 import os
 import signal
 
