@@ -3,7 +3,7 @@
 import server/scenarios { CommandResult, run_command, write_file }
 
 // Runs the program beside two files, which are named message and glyphs.
-fn run_with(message: Str, definitions: [u8], arguments: Str) -> CommandResult {
+fn run_with(message: [u8], definitions: [u8], arguments: Str) -> CommandResult {
   var outcome = CommandResult {}
   scenarios.run(main, autostart: false, () => {
     write_file("message", message)
@@ -36,6 +36,12 @@ test "a number that's out of range is refused" with scenarios {
 test "a sign that the line is too slow for is refused" with scenarios {
   (exit_code, message) = refusal("message --device /dev/ttyS0 --digits 17")
   expect exit_code == 2 and message.contains("only carries 96 frames a second")
+}
+
+test "a line that's just fast enough is accepted" with scenarios {
+  expect run_with("1111", "", "message --digits 16 --baud 112000 --preview").exit_code == 0
+  outcome = run_with("1111", "", "message --digits 16 --baud 111999 --preview")
+  expect outcome.exit_code == 2 and outcome.stderr.contains("only carries 99 frames a second")
 }
 
 test "a missing file or device is reported" with scenarios {
@@ -135,6 +141,20 @@ test "a preview gives only the number of a control character" with scenarios {
   expect outcome.exit_code == 3 and outcome.stderr == "refresher: no glyph for U+0009\n"
 }
 
+test "a tab can be defined" with scenarios {
+  spelled = run_with("1\t2", "\t=.", "message --digits 8 --glyphs glyphs --preview")
+  expect spelled == run_with("1.2", "", "message --digits 8 --preview")
+  expect spelled.exit_code == 0 and spelled.stderr == ""
+  expect spelled.stdout.ends_with("\n2 of 8 digits: stands still\n")
+}
+
+test "a message in UTF-16 has a placeholder beside every letter" with scenarios {
+  outcome = run_with([0xff, 0xfe, 0x31, 0, 0x32, 0], "", "message --digits 8 --preview")
+  expect outcome.exit_code == 3 and outcome.stdout.ends_with("\n6 of 8 digits: stands still\n")
+  expect outcome.stderr.lines()
+    == ["refresher: no glyph for U+FFFD \"\u{fffd}\"", "refresher: no glyph for U+0000"]
+}
+
 test "a preview's rows are as wide as the sign, and a text that needs two scrolls" with scenarios {
   expect run_with("M!.", shop, "message --digits 4 --glyphs glyphs --preview").stdout.lines()
     == [" _   _", "| | | |   |", "|     |    .   .", "", "4 of 4 digits: stands still"]
@@ -178,5 +198,15 @@ test "either file may have 100,000 bytes, and a larger one is refused at the sta
   expect run_with(message, definitions, "{with_glyphs} {each("", "--preview")}") == CommandResult {
     exit_code: 1,
     stderr: "refresher: \"{name}\": it's larger than 100,000 bytes\n",
+  }
+}
+
+test "a byte-order mark counts toward a file's size, but takes no digit" with scenarios {
+  largest = "\u{feff}{"1".repeat(99_997)}"
+  outcome = run_with(largest, "", "message --digits 8 --preview")
+  expect outcome.exit_code == 0 and outcome.stdout.ends_with("\n99997 of 8 digits: scrolls\n")
+  expect run_with("{largest}1", "", "message --digits 8 --preview") == CommandResult {
+    exit_code: 1,
+    stderr: "refresher: \"message\": it's larger than 100,000 bytes\n",
   }
 }

@@ -86,6 +86,27 @@ with shop.sign() as sign:
         reports.following(),
     ]), log
 
+# The message's folder isn't told of a save through a hard link in another.
+linked = Shop()
+linked.run("mkdir a; ln m a/h")
+with linked.sign() as sign:
+    sign.wait_for_frame(frame(1111))
+    linked.write("a/h", "2222")
+    sign.expect_soon(frame(2222))
+    assert sign.stop(signal.SIGTERM) == "" and sign.changes() == [frame(1111), frame(2222)]
+
+# A folder takes the file's place for a while.
+displaced = Shop()
+with displaced.sign() as sign:
+    sign.wait_for_frame(frame(1111))
+    displaced.run("rm m; mkdir m")
+    assert sign.next_line() == reports.problem('"m": it\'s a folder')
+    sign.listen(2)
+    displaced.run("rmdir m; echo 3333 >m")
+    sign.expect_soon(frame(3333))
+    assert sign.next_line() == reports.following()
+    assert sign.stop(signal.SIGTERM) == "" and sign.changes() == [frame(1111), frame(3333)]
+
 # Whatever the file is called, the watch sees a save. Without it, one takes over a second to appear.
 for name in os.fsdecode(b"caf\xe9"), "café", "[a]* \\\n":
     odd_shop = Shop("0000", message_name=name)

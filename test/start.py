@@ -62,8 +62,33 @@ with shop.begin_save("m", "11") as saving:
         assert sign.stop(signal.SIGTERM) == ""
         assert sign.changes() == [frame(1111)]
 
+# The glyph file is read first, so a save of it during that wait counts as a later edit.
+shop = Shop("", "X=1")
+with shop.begin_save("m", "XX") as saving, shop.sign() as sign:
+    assert sign.next_line() == reports.WAITING_TO_START
+    shop.write("g", "X=2")
+    sign.listen(1)
+    assert not sign.frames
+    saving.write("XX")
+    saving.close()
+    sign.expect_soon(frame(2222))
+    assert sign.stop(signal.SIGTERM) == ""
+    assert sign.changes() in ([frame(1111), frame(2222)], [frame(2222)])
+
 # From here on, Linux won't say who's writing.
 drawings = [Shop(f"{number}\n").preview("--digits", "4").stdout for number in range(2001, 2008)]
 refuse_leases()
 for drawn in side_by_side(start_beside_script, [(role, *way) for role in ROLES for way in WAYS]):
     assert drawn in drawings
+
+# A script that only appends looks like one slow save, so the start waits until it has finished.
+shop = Shop("1")
+with shop.sign(8) as sign:
+    began = time.monotonic()
+    for count, numeral in enumerate("2345678", 1):
+        sign.listen(began + count / 2 - time.monotonic())
+        shop.run("printf $i >>m", i=numeral)
+    assert not sign.frames
+    sign.expect_soon(frame(12345678))
+    assert sign.stop(signal.SIGTERM) == reports.WAITING_TO_START
+    assert sign.changes() == [frame(12345678)]
