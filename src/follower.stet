@@ -169,10 +169,7 @@ fn Follower.check(edit self) {
   }
 
   if @status.is_waiting() and text_file.has_writer(@path) == true { return }
-  save = @read().confirm_unwatched() else return
-
-  // Such a save may also have begun and ended around the read, which only a watch would report.
-  if save.text == @latest.text or @read().holds(save.text) { @publish(save) }
+  if @read().confirm_unwatched(@latest.text) is some(save) { @publish(save) }
 }
 
 // The watch doesn't report every change, and not all that it reports is one, so this looks too.

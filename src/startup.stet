@@ -1,4 +1,5 @@
 // Gets the save of a file that the sign or the preview starts with.
+import io
 import tasks
 import ./lookout { Lookout, check_interval }
 import ./text_file { Draft, Role, Save }
@@ -7,10 +8,10 @@ import ./text_file { Draft, Role, Save }
 const shortest_pause = 50ms
 
 // Returns a whole save, or none if the task is canceled first. If Linux won't say who's writing,
-// read_when_saved needs a quiet second, which a script may never leave, so a watch looks beside it.
+// poll_for_save needs a quiet second, which a script may never leave, so a watch looks beside it.
 pub fn first_save(path: Path, role: Role) -> Save? {
   claim if succeeds and result is some(save) {
-    any text_file.read_when_saved(from, read_as) returned some(found) {
+    any poll_for_save(from, read_as) returned some(found) {
       from == path and read_as == role and found == save
     }
       or any watch_for_save(from, read_as) returned some(found) {
@@ -21,15 +22,48 @@ pub fn first_save(path: Path, role: Role) -> Save? {
   var watched: Save? = none
   rested = tasks.cancel_when_with(
     edit watched,
-    () => text_file.read_when_saved(path, role),
+    () => poll_for_save(path, role),
     (edit found) => loop {
-      // Trouble with the file is for read_when_saved to report, and the follower reports the rest.
+      // Trouble with the file is for poll_for_save to report, and the follower reports the rest.
       found = watch_for_save(path, role) catch _ { none }
       if found is not none or tasks.sleep(text_file.retry_interval) is not :woke { return }
     },
   )
 
   rested else watched
+}
+
+// Returns the file's text, after waiting for any save that's under way, or none if the task is
+// canceled first. This needs no watch, so the sign can start where one can't be set up.
+fn poll_for_save(path: Path, role: Role) -> Save? {
+  claim if succeeds and result is some(save) {
+    last Draft.confirm(_) returned some(confirmed) and confirmed == save
+  }
+
+  claim before Draft.read(from, read_as) { from == path and read_as == role }
+
+  // A draft is only confirmed once it has been left for 20 ms or more.
+  claim before Draft.confirm(draft) {
+    last Draft.read(_) returned latest
+      and identical(latest, draft)
+      and after Draft.read(_) returned _ {
+        any Timer.sleep(time) returned :woke { time >= 20ms }
+      }
+  }
+
+  var has_logged = false
+  while not tasks.is_canceled() {
+    {
+      if Draft.read(path, role).confirm_unwatched() is some(save) { return save }
+    } catch io.Error { reason: :changed | :canceled, .. } {}
+
+    if tasks.sleep(text_file.retry_interval) is :woke and not has_logged {
+      Log.line("refresher: waiting for a save of the {role.title} to finish")
+      has_logged = true
+    }
+  }
+
+  none
 }
 
 // Returns a save that the watch has seen end, or none if it's time to begin again.

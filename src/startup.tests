@@ -11,6 +11,93 @@ with Fs, Disk, Disks, FileInfo, FileControl = disk(),
   Random = FakeRandom.new(),
   Log = FakeLog.new()
 
+// The wait that needs no watch
+
+test "a file that's been saved is read at once" {
+  start = Clock.monotonic()
+  expect poll_for_save(file, :message)?.text == "OLD"
+  expect Clock.monotonic() - start < 25ms and Log.lines.is_empty()
+}
+
+// Starts reading while the file holds "12", and ends the save after the pause.
+fn read_during_save(pause: Duration) -> Text? {
+  Fs.files["shop/message"] = "12".bytes
+  (_, text) = tasks.all(
+    () => {
+      saving = io.open_to_write(file)
+      wait(pause)
+      end_save(saving, "34")
+    },
+    () => poll_for_save(file, :message)?.text,
+  )
+
+  text
+}
+
+test "a save that's under way at the start is waited for, and that's said once" {
+  expect read_during_save(each(1ms, 19ms, 20ms, 21ms, 500ms, 1m)) == "1234"
+  expect Log.lines.size == 1
+}
+
+// A write through a mapping can leave the time as it was, as can one within a tick of the clock.
+test "a save that ends just after the read, with the same size and time, isn't half shown" {
+  Fs.files["shop/message"] = "32".bytes  // Half of it has been overwritten.
+  (_, text) = tasks.all(
+    () => {
+      saving = io.open_to_write(file)
+      modified = saving.stat().modified
+      wait(10ms)
+      saving.write_at(1, "4")
+      file_details.set_times(file, modified, modified)
+      saving.close()
+    },
+    () => {
+      wait(1ms)
+      poll_for_save(file, :message)?.text
+    },
+  )
+
+  expect text == "34"
+}
+
+test "if Linux won't say who's writing, a save may pause for up to a second" {
+  answer = each(FileInfo.has_writer_in.unknown, :failed(:denied))
+  for _ in 0..4 { FileInfo.has_writer_in.answer_next(answer) }
+  expect read_during_save(990ms) == "1234"
+}
+
+test "a file that a save has just emptied isn't taken for an empty message" {
+  Fs.files["shop/message"] = []
+  (text, _) = tasks.all(
+    () => poll_for_save(file, :message)?.text,
+    () => {
+      wait(990ms)
+      io.save(file, "1234")
+    },
+  )
+
+  expect text == "1234"
+}
+
+test "a file that keeps changing while it's read is tried again" {
+  Fs.read.answer_next(:failed(:changed))
+  expect poll_for_save(file, :message)?.text == "OLD" and Log.lines.size == 1
+}
+
+test "the wait for a save ends when the program is interrupted" {
+  saving = io.open_to_write(file)
+  expect tasks.limit_waits(each(10ms, 50ms, 1m), () => poll_for_save(file, :message)) is none
+  saving.close()
+}
+
+// Two saves within a tick of the disk's clock can leave the file with the same size and time.
+test "a save that begins and ends around the first read isn't half shown" {
+  Fs.read.answer_next(:ok("O".bytes))
+  expect poll_for_save(file, :message)?.text == "OLD"
+}
+
+// The start as a whole
+
 // Returns the text that the program starts with while the story goes on, and how long that took.
 fn start_during(delay: Duration, story: concurrent fn() fails io.Error) -> (Text?, Duration) {
   tasks.cancel_when(

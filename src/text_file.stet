@@ -1,7 +1,6 @@
 // Reads the message file or the glyph file, and tells a whole save from part of one.
 import io
 import system
-import tasks
 
 // Which file it is, and the words that its reports use.
 pub table Role | title: LogLine | kept: LogLine {
@@ -36,6 +35,7 @@ pub const retry_interval = 100ms
 // way to get it is to confirm the draft.
 pub type Draft {
   path: Path,
+  role: Role,
   pub readonly stat: io.Stat?,
   // Whether a save was under way as the read began, or none if Linux wouldn't say.
   pub readonly had_writer: Bool?,
@@ -58,6 +58,7 @@ pub fn Draft.read(path: Path, role: Role) -> Draft {
 
   claim if succeeds {
     result.path == path
+      and result.role == role
       and last io.stat(_) returned found
       and result.stat == found
       and last io.read(_, _) returned contents
@@ -73,7 +74,7 @@ pub fn Draft.read(path: Path, role: Role) -> Draft {
     fail TooLarge { path }
   }
 
-  Draft { path, stat, had_writer, text: text_of(role, contents) }
+  Draft { path, role, stat, had_writer, text: text_of(role, contents) }
 }
 
 pub fn Draft.holds(self, text: Str) -> Bool { @text == text }
@@ -118,47 +119,17 @@ pub fn Draft.confirm(take self) -> Save? {
   Save { text: @text, stat: @stat }
 }
 
-// Waits and then confirms, where there's no watch to say that the file was left alone.
-pub fn Draft.confirm_unwatched(take self) -> Save? {
+// Waits and then confirms, where there's no watch to say that the file was left alone. A text
+// that's `known` to be whole, from an earlier save, needs no second read.
+pub fn Draft.confirm_unwatched(take self, known: Str? = none) -> Save? {
   // If Linux won't say who's writing, a long pause is the only sign that a save is over.
   patience = if @had_writer is none { long_settle_time } else { @patience() }
-  if Timer.sleep(patience) is :woke { @confirm() } else { none }
-}
+  if Timer.sleep(patience) is not :woke { return none }
+  (path, role) = (@path, @role)
+  save = try @confirm()
 
-// Returns the file's text, after waiting for any save that's under way, or none if the task is
-// canceled first. This needs no watch, so the sign can start where one can't be set up.
-pub fn read_when_saved(path: Path, role: Role) -> Save? {
-  claim if succeeds and result is some(save) {
-    last Draft.confirm(_) returned some(confirmed) and confirmed == save
-  }
-
-  claim before Draft.read(from, read_as) { from == path and read_as == role }
-
-  // A draft is only confirmed once it has been left for 20 ms or more.
-  claim before Draft.confirm(draft) {
-    last Draft.read(_) returned latest
-      and identical(latest, draft)
-      and after Draft.read(_) returned _ {
-        any Timer.sleep(time) returned :woke { time >= 20ms }
-      }
-  }
-
-  var has_logged = false
-  while not tasks.is_canceled() {
-    {
-      // A save may also have begun and ended around the read, which only a watch would report.
-      if Draft.read(path, role).confirm_unwatched() is some(save) {
-        if Draft.read(path, role).holds(save.text) { return save }
-      }
-    } catch io.Error { reason: :changed | :canceled, .. } {}
-
-    if tasks.sleep(retry_interval) is :woke and not has_logged {
-      Log.line("refresher: waiting for a save of the {role.title} to finish")
-      has_logged = true
-    }
-  }
-
-  none
+  // A save that kept the size and the time may have begun and ended around the first read.
+  if known == save.text or Draft.read(path, role).holds(save.text) { save } else { none }
 }
 
 // Whether a program has the file open for writing, or none if Linux won't say.
