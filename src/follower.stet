@@ -5,10 +5,13 @@ import tasks
 import ./composer
 import ./font { Font }
 import ./glyph_file { Alphabet, WrongLine }
-import ./lookout { Lookout, check_interval }
+import ./lookout { Lookout }
 import ./text_file { Draft, Role, Save, TooLarge }
 import ./status { Status }
 import ./watch { NoWatch }
+
+// How often to look for changes that the system doesn't report, and to try again after a failure.
+const check_interval = 1s
 
 // An editor or a script may only have moved the file aside for a moment, so this long passes before
 // it's reported as missing.

@@ -1,11 +1,12 @@
 // Tells from a file's changes when a save of it has ended.
 import tasks
 import unix { ChangeKind }
-import ./text_file
+import ./text_file { quiet_time }
 import ./watch { FileWatch }
 
-// How often to look for changes that the system doesn't report, and to try again after a failure.
-pub const check_interval = 1s
+// A write with no writer may be a truncation by name, so the rest of the text gets this long to
+// come.
+const wait_after_truncation = 1s
 
 // If Linux won't say who's writing, this is how long a write's close is waited for. There has to be
 // a limit, since a file that's truncated by its name is never closed.
@@ -30,7 +31,7 @@ table after_change(state: FileState, change: ChangeKind) -> FileState {
 // Some changes, such as a new hard link, aren't followed by a close.
 fn has_ended_without_close(state: FileState, has_writer: Bool?, quiet_for: Duration) -> Bool {
   if has_writer is some(is_open) { return not is_open }
-  quiet_for >= if state is :writing { longest_pause } else { check_interval }
+  quiet_for >= if state is :writing { longest_pause } else { quiet_time }
 }
 
 pub type Lookout {
@@ -64,12 +65,11 @@ pub fn Lookout.wait(edit self, patience: Duration) -> News {
 
   @last_change = Clock.monotonic()
   for kind in kinds {
-    // A write with no writer may be a truncation by name, so there's a second for the rest to come.
-    // More changes never put that off, or a script that keeps saving could do so for good.
+    // More changes never put off the asking, or a script that keeps saving could do so for good.
     if kind is not :written {
       @ask_from = @last_change
     } else if @state is :handled {
-      @ask_from = @last_change + check_interval
+      @ask_from = @last_change + wait_after_truncation
     }
 
     @state = after_change(@state, kind)

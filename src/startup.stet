@@ -1,8 +1,11 @@
 // Gets the save of a file that the sign or the preview starts with.
 import io
 import tasks
-import ./lookout { Lookout, check_interval }
-import ./text_file { Draft, Role, Save }
+import ./lookout { Lookout }
+import ./text_file { Draft, Role, Save, quiet_time }
+
+// A save that was under way before the watch began gets this long to show itself.
+const shortest_watch = 1s
 
 // A save that takes this long wasn't written in one go.
 const shortest_pause = 50ms
@@ -92,7 +95,7 @@ fn watch_for_save(path: Path, role: Role) -> Save? {
   var is_trusted = false, follows_save = false, first_write: MonotonicTime? = none
   while not tasks.is_canceled() {
     is_saved = watching.has_seen_end()
-    var patience = check_interval
+    var patience = quiet_time
     if is_saved {
       former = replace(edit draft, Draft.read(path, role))
       now = Clock.monotonic()
@@ -103,7 +106,7 @@ fn watch_for_save(path: Path, role: Role) -> Save? {
       }
 
       if is_trusted {
-        patience = max(draft.patience(), began + check_interval - now)
+        patience = max(draft.patience(), began + shortest_watch - now)
       }
     }
 

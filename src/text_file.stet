@@ -26,7 +26,11 @@ const settle_time = 20ms
 
 // Linux reports that a file was emptied only once the disk has caught up, so that takes longer to
 // be sure of.
-const long_settle_time = 1s
+const empty_settle_time = 1s
+
+// If Linux won't say who's writing, a save that no trusted close has ended counts as over once the
+// file has been left alone for this long.
+pub const quiet_time = 1s
 
 // How long to wait, with no watch, before looking again at a file that's being saved.
 pub const retry_interval = 100ms
@@ -92,7 +96,7 @@ pub fn Draft.extends(self, former: Draft) -> Bool {
 
 // How long to wait before confirming the draft.
 pub fn Draft.patience(self) -> Duration {
-  if @text.is_empty() { long_settle_time } else { settle_time }
+  if @text.is_empty() { empty_settle_time } else { settle_time }
 }
 
 // Returns none if a save was under way at the read, is now, or has changed the file since.
@@ -122,8 +126,7 @@ pub fn Draft.confirm(take self) -> Save? {
 // Waits and then confirms, where there's no watch to say that the file was left alone. A text
 // that's `known` to be whole, from an earlier save, needs no second read.
 pub fn Draft.confirm_unwatched(take self, known: Str? = none) -> Save? {
-  // If Linux won't say who's writing, a long pause is the only sign that a save is over.
-  patience = if @had_writer is none { long_settle_time } else { @patience() }
+  patience = if @had_writer is none { quiet_time } else { @patience() }
   if Timer.sleep(patience) is not :woke { return none }
   (path, role) = (@path, @role)
   save = try @confirm()
