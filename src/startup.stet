@@ -86,33 +86,24 @@ fn watch_for_save(path: Path, role: Role) -> Save? {
   }
 
   if text_file.has_writer(path) is not none { return none }
-  var watching = Lookout(path), draft = Draft.read(path, role)
+  var watching = Lookout(path), draft = Draft.read(path, role), writer = Writer {}
   began = Clock.monotonic()
-
-  // A close may be another program's, in the middle of a save. A running sign has to risk that, but
-  // here it's only trusted after the first second, and if it looks like a script's: the text is a
-  // new one, and it was either written in one go or follows another save.
-  var is_trusted = false, follows_save = false, first_write: MonotonicTime? = none
   while not tasks.is_canceled() {
     is_saved = watching.has_seen_end()
-    var patience = quiet_time
     if is_saved {
       former = replace(edit draft, Draft.read(path, role))
-      now = Clock.monotonic()
-      if first_write is not none or not draft.is_same_file(former) {
-        has_paused = now - (first_write.take() else now) >= shortest_pause
-        is_trusted = not draft.extends(former) and (follows_save or not has_paused)
-        follows_save = true
-      }
+      writer.note_close(former, draft, Clock.monotonic())
+    }
 
-      if is_trusted {
-        patience = max(draft.patience(), began + shortest_watch - now)
-      }
+    patience = if is_saved and writer.seems_a_script {
+      max(draft.patience(), began + shortest_watch - Clock.monotonic())
+    } else {
+      quiet_time
     }
 
     match watching.wait(patience) {
       :left => return none
-      :written => first_write = first_write else Clock.monotonic()
+      :written => writer.note_write(Clock.monotonic())
       :changed => {}
       :quiet => if is_saved and not tasks.is_canceled() {
         if (copy draft).confirm() is some(save) { return save }
@@ -122,4 +113,26 @@ fn watch_for_save(path: Path, role: Role) -> Save? {
   }
 
   none
+}
+
+// What the watch has seen of whoever is saving the file. A close may be another program's, in the
+// middle of a slow save. A running sign has to risk that, but the start only trusts a script's.
+type Writer {
+  // When the save that's under way was first seen to write.
+  first_write: MonotonicTime? = none,
+  has_saved_before: Bool = false,
+  // Whether the last save was of a new text, and was written in one go or followed another.
+  seems_a_script: Bool = false,
+}
+
+fn Writer.note_write(edit self, now: MonotonicTime) { @first_write = @first_write else now }
+
+// `draft` was read after a close or a rename, and `former` after the one before.
+fn Writer.note_close(edit self, former: Draft, draft: Draft, now: MonotonicTime) {
+  // A close with nothing written, as by touch, says nothing about the writer.
+  if @first_write is none and draft.is_same_file(former) { return }
+
+  has_paused = now - (@first_write.take() else now) >= shortest_pause
+  @seems_a_script = not draft.extends(former) and (@has_saved_before or not has_paused)
+  @has_saved_before = true
 }
