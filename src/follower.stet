@@ -13,10 +13,6 @@ import ./watch { NoWatch }
 // How often to look for changes that the system doesn't report, and to try again after a failure.
 const check_interval = 1s
 
-// An editor or a script may only have moved the file aside for a moment, so this long passes before
-// it's reported as missing.
-const time_to_return = 1s
-
 type Follower {
   path: Path,
   role: Role,
@@ -91,66 +87,65 @@ fn Follower.watch(edit self) {
       and after watch.next_of_file(_) returned :ok(batch) { Draft.read called or batch.is_empty() }
   }
 
-  var watching = Lookout(@path), last_read: io.Stat? = none
+  var watching = Lookout(@path)
   while not tasks.is_canceled() {
-    @report_long_wait()
-    var draft: Draft? = none
-    {
-      if watching.has_save_ended() {
-        last_read = io.stat(@path)
-        draft = @read()
-      }
-    } catch e {
-      match e {
-        // The watch is kept through these two, so that the next save is seen to begin.
-        TooLarge(failure) => @status.report_failure(failure)
-        io.Error { reason: :missing, .. } if watching.quiet_for() < time_to_return => {}
-        else => fail e
-      }
-    }
-
+    @review_waits()
+    draft = @read_new_save(edit watching)
     match watching.wait(draft?.patience() else check_interval) {
       :left => return
       :written => @status.note_change(Clock.monotonic())
       :changed => {}
-      :quiet if watching.is_mid_save() => {}
-      :quiet => if io.stat(@path) != last_read {
-        // The watch missed a change, as it does when a link is pointed somewhere else.
-        return
-      } else if take draft is some(settled) {
-        confirmed = settled.confirm() catch io.Error { reason: :missing, .. } { none }
-        if confirmed is some(save) {
-          @publish(save)
-          watching.note_confirmed()
-        } else {
-          watching.note_unconfirmed()
-        }
-      }
+      :quiet if watching.has_missed_change() => return
+      :quiet => if take draft is some(settled) { @confirm(edit watching, settled) }
     }
+  }
+}
+
+// Returns none if no save has ended since the last one, or if there's nothing to read for now.
+fn Follower.read_new_save(edit self, edit watching: Lookout) -> Draft? {
+  {
+    watching.infer_end_of_save()
+    if watching.has_new_save() {
+      watching.note_read()
+      return @read()
+    }
+  } catch e {
+    match e {
+      // The watch is kept through these two, so that the next save is seen to begin.
+      TooLarge(failure) => @status.report_failure(failure)
+      io.Error { reason: :missing, .. } if may_yet_return(watching.last_change) => {}
+      else => fail e
+    }
+  }
+
+  none
+}
+
+fn Follower.confirm(edit self, edit watching: Lookout, take draft: Draft) {
+  // A file that goes missing just now is only being replaced.
+  confirmed = draft.confirm() catch io.Error { reason: :missing, .. } { none }
+  if confirmed is some(save) {
+    @publish(save)
+    watching.note_confirmed()
+  } else {
+    watching.note_unconfirmed()
   }
 }
 
 // Checks the file once, and returns when it's time to try for a watch again.
 fn Follower.poll(edit self, cause: io.Error) {
   start = Clock.monotonic()
-  @report_long_wait()
+  @review_waits()
   @check() catch io.Error(e) {
     if e.reason is not :missing or @status.has_failure() { fail e }
-
-    // Any save that counts is there for 20 ms, so these looks can't all fall in a script's gaps.
-    @report_long_wait()
-    missed_at = Clock.monotonic()
-    while tasks.sleep(10ms) is :woke {
-      if io.exists(@path) { return }
-      if Clock.monotonic() - missed_at >= time_to_return { break }
-    }
-
+    @review_waits()
+    if wait_for_return(@path) { return }
     fail e
   }
 
   // Only now is it known that the trouble is with the watch, and not with the file.
   if cause.reason is not :missing | :canceled { @status.report_no_watch() }
-  @report_long_wait()
+  @review_waits()
 
   // At a steady pace, every check could land in the middle of a script's next save.
   rest = if @status.is_waiting() { 0s } else { check_interval - (Clock.monotonic() - start) }
@@ -175,11 +170,31 @@ fn Follower.check(edit self) {
   if @read().confirm_unwatched(@latest.text) is some(save) { @publish(save) }
 }
 
-// The watch doesn't report every change, and not all that it reports is one, so this looks too.
-fn Follower.report_long_wait(edit self) {
-  status.report_held_edit(Clock.monotonic())  // This comes first, since the stat may fail.
-  if io.stat(@path) != @latest.stat { @status.note_change(Clock.monotonic()) }
+// Returns whether a missing file came back in time. With a watch, its return would be reported.
+fn wait_for_return(path: Path) -> Bool {
+  // Any save that counts is there for 20 ms, so these looks can't all fall in a script's gaps.
+  missed_at = Clock.monotonic()
+  while may_yet_return(missed_at) and tasks.sleep(10ms) is :woke {
+    if io.exists(path) { return true }
+  }
+
+  false
+}
+
+// An editor or a script may only have moved the file aside for a moment, so it gets a second before
+// it's reported as missing.
+fn may_yet_return(missed_at: MonotonicTime) -> Bool { Clock.monotonic() - missed_at < 1s }
+
+// Reports any edit that has waited too long, whether for a pass to end or for its save to finish.
+fn Follower.review_waits(edit self) {
+  status.report_held_edit(Clock.monotonic())  // This comes first, since looking may fail.
+  @look_for_change()
   @status.report_long_wait(Clock.monotonic())
+}
+
+// The watch doesn't report every change, and not all that it reports is one.
+fn Follower.look_for_change(edit self) {
+  if io.stat(@path) != @latest.stat { @status.note_change(Clock.monotonic()) }
 }
 
 fn Follower.read(edit self) -> Draft {

@@ -1,4 +1,5 @@
 // Tells from a file's changes when a save of it has ended.
+import io
 import tasks
 import unix { ChangeKind }
 import ./text_file { quiet_time }
@@ -38,9 +39,11 @@ pub type Lookout {
   path: Path,
   changes: FileWatch,
   state: FileState,
-  last_change: MonotonicTime,
+  pub readonly last_change: MonotonicTime,
   // Until then, it's too soon to ask whether a save has ended without a close.
   ask_from: MonotonicTime,
+  // How the file looked when its latest save was read.
+  last_read: io.Stat? = none,
 }
 
 // Whatever happened before the watch began wasn't seen.
@@ -78,21 +81,26 @@ pub fn Lookout.wait(edit self, patience: Duration) -> News {
   if kinds.has(:written) { :written } else { :changed }
 }
 
-pub fn Lookout.is_mid_save(self) -> Bool { @state is :writing | :unsure }
+fn Lookout.is_mid_save(self) -> Bool { @state is :writing | :unsure }
 
-pub fn Lookout.quiet_for(self) -> Duration { Clock.monotonic() - @last_change }
+// Whether a save seems to have ended, and is yet to be confirmed.
+pub fn Lookout.has_new_save(self) -> Bool { @state is :saved }
 
-pub fn Lookout.has_seen_end(self) -> Bool { @state is :saved }
-
-// Whether there's a save to read, which may be one that ended without a close.
-pub fn Lookout.has_save_ended(edit self) -> Bool {
-  if @is_mid_save() and Clock.monotonic() >= @ask_from {
-    if has_ended_without_close(@state, text_file.has_writer(@path), @quiet_for()) {
-      @state = :saved
-    }
+// Counts the save that's under way as ended, if it seems to have done so without a close.
+pub fn Lookout.infer_end_of_save(edit self) {
+  if not @is_mid_save() or Clock.monotonic() < @ask_from { return }
+  has_writer = text_file.has_writer(@path)
+  if has_ended_without_close(@state, has_writer, Clock.monotonic() - @last_change) {
+    @state = :saved
   }
+}
 
-  @has_seen_end()
+// Call this just before reading a save, so that has_missed_change has something to compare with.
+pub fn Lookout.note_read(edit self) { @last_read = io.stat(@path) }
+
+// Whether the file has changed with no report, as it does when a link is pointed somewhere else.
+pub fn Lookout.has_missed_change(self) -> Bool {
+  not @is_mid_save() and io.stat(@path) != @last_read
 }
 
 pub fn Lookout.note_confirmed(edit self) { @state = :handled }

@@ -89,7 +89,7 @@ fn watch_for_save(path: Path, role: Role) -> Save? {
   var watching = Lookout(path), draft = Draft.read(path, role), writer = Writer {}
   began = Clock.monotonic()
   while not tasks.is_canceled() {
-    is_saved = watching.has_seen_end()
+    is_saved = watching.has_new_save()
     if is_saved {
       former = replace(edit draft, Draft.read(path, role))
       writer.note_close(former, draft, Clock.monotonic())
