@@ -67,41 +67,68 @@ pub fn FileWatch.was_left(self) -> Bool {
   now.folder_id != @place.folder_id or now.name != @place.name
 }
 
+// What the folder's watch and the file's own have reported.
+type Reports { in_folder: List<Change>, of_file: List<Change> }
+
+fn Reports.has_folder_overflowed(self) -> Bool {
+  @in_folder.any(change => change.kind is :events_lost)
+}
+
+// The file's own watch makes up for what the folder's has lost, so that loss is left out.
+fn Reports.folder_kinds(self) -> List<ChangeKind> {
+  @in_folder.map(change => change.kind).filter(kind => kind is not :events_lost)
+}
+
+fn Reports.concern_file(self) -> Bool { not @folder_kinds().is_empty() or not @of_file.is_empty() }
+
 // Waits until either watch reports on the file, and returns what's new in that, which may be
 // nothing. Returns none if the task is canceled or reaches its time limit first.
 pub fn FileWatch.next(edit self) -> List<ChangeKind>? {
   loop {
-    (in_folder, of_file) = try (@next_reports() catch cause { fail NoWatch { cause } })
-    has_lost = in_folder.any(change => change.kind is :events_lost)
-    kept = in_folder.filter(change => change.kind is not :events_lost).map(change => change.kind)
-    own = of_file
-      .filter(change => change.id == @own_id or change.kind is :events_lost)
-      .map(change => change.kind)
+    reports = try (@next_reports() catch cause { fail NoWatch { cause } })
 
-    // Any report may be of a file that has lost its name. With no watch of its own, a loss matters.
+    // Any report may be of a file that has lost its name.
     former_id = @own_id
-    if @watch_file() is some(reason) and has_lost and reason is not :missing | :denied {
-      fail NoWatch { cause: io.error(@path, reason) }
-    }
-
-    // Only the folder's watch can say how a new file got there, and it may be behind.
+    @move_own_watch(reports)
     if @own_id != former_id {
-      return if former_id is none and not has_lost { kept } else { [:created] + kept }
+      return replacement(reports, was_watched: former_id is not none)
     }
 
-    // All that was lost was about other files.
-    if in_folder.all(change => change.kind is :events_lost) and of_file.is_empty() { continue }
-
-    // Only the folder's watch can end this one.
-    news = kept.filter(kind => not @has_taken_over or kind is :watch_ended)
-      + own.filter(kind => kind is not :watch_ended)
-    if own.has(:written) or own.has(:closed_after_write) { @has_taken_over = true }
-    return news
+    if reports.concern_file() { return @merge(reports) }
   }
 }
 
-// Returns what the folder's watch and the file's have reported, or none if neither has.
-fn FileWatch.next_reports(edit self) -> (List<Change>, List<Change>)? {
+// Fails if the file is left with no watch of its own just when the folder's has lost something.
+fn FileWatch.move_own_watch(edit self, reports: Reports) {
+  reason = @watch_file() else return
+  if reports.has_folder_overflowed() and reason is not :missing | :denied {
+    fail NoWatch { cause: io.error(@path, reason) }
+  }
+}
+
+// The changes to report when the name has gone to another file, or to none. Only the folder's watch
+// can say how. Where that may be behind, a :created stands in, which says that a save may be under
+// way.
+fn replacement(reports: Reports, was_watched: Bool) -> List<ChangeKind> {
+  may_be_behind = was_watched or reports.has_folder_overflowed()
+  if may_be_behind { [:created] + reports.folder_kinds() } else { reports.folder_kinds() }
+}
+
+// The changes to report when the file is still the same one, without the folder's repeats.
+fn FileWatch.merge(edit self, reports: Reports) -> List<ChangeKind> {
+  own = reports.of_file
+    .filter(change => change.id == @own_id or change.kind is :events_lost)
+    .map(change => change.kind)
+
+  // Only the folder's watch can end this one.
+  news = reports.folder_kinds().filter(kind => not @has_taken_over or kind is :watch_ended)
+    + own.filter(kind => kind is not :watch_ended)
+  if own.has(:written) or own.has(:closed_after_write) { @has_taken_over = true }
+  news
+}
+
+// Returns none if neither watch has reported.
+fn FileWatch.next_reports(edit self) -> Reports? {
   var answer: Watch.read = :canceled
   in_folder = tasks.cancel_when_with(
     edit answer,
@@ -110,8 +137,8 @@ fn FileWatch.next_reports(edit self) -> (List<Change>, List<Change>)? {
   )
 
   match take answer {
-    :ok(of_file) => (in_folder else [], of_file)
-    :timed_out | :canceled => (try in_folder, [])
+    :ok(of_file) => Reports { in_folder: in_folder else [], of_file }
+    :timed_out | :canceled => Reports { in_folder: try in_folder, of_file: [] }
     :failed(reason) => fail io.error(@path, reason)
     :malformed => fail io.error(@path, :other)
   }
