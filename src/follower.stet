@@ -1,4 +1,5 @@
-// Follows the message file or the glyph file, and gives the composer each complete save.
+// Follows the message file or the glyph file, and gives the composer each complete save. The
+// top of text_file.stet says how a save is known to be complete.
 import file_watch
 import io
 import tasks
@@ -166,6 +167,7 @@ fn Follower.check(edit self) {
       }
   }
 
+  // The change has been noted, and a draft couldn't be confirmed yet.
   if @status.is_waiting() and text_file.has_writer(@path) == true { return }
   if @read().confirm_unwatched(@latest.text) is some(save) { @publish(save) }
 }

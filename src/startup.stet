@@ -1,4 +1,5 @@
-// Gets the save of a file that the sign or the preview starts with.
+// Gets the save of a file that the sign or the preview starts with. The top of text_file.stet says
+// how that differs from getting a later one.
 import io
 import tasks
 import ./lookout { Lookout }

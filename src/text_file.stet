@@ -1,4 +1,24 @@
 // Reads the message file or the glyph file, and tells a whole save from part of one.
+//
+// A save is whole once a Draft of it has been read, left alone for a while, and confirmed. Four
+// functions take those steps:
+//
+//                  With a watch             With none
+//   At the start   startup.watch_for_save   startup.poll_for_save
+//   After that     Follower.watch           Follower.check
+//
+// These are the differences that are meant:
+// - With a watch, a Lookout says when to read, and that the file was then left alone. With none,
+//   Draft.confirm_unwatched makes up for that by a second read, and sometimes a longer wait.
+// - The start always polls, and only watches too if Linux won't say who's writing. The follower
+//   always watches if it can.
+// - The follower trusts any close, and infers the end of a save that has none. The start only
+//   trusts a script's close (see startup.Writer). After any other it needs quiet_time, and it
+//   leaves a save with no close to its polling.
+// - When a watch has missed a change, the follower sets up a new one. The start keeps its own,
+//   since a new one would cost it another second.
+// - Only the follower has a text to keep. So only it waits for a missing file to come back, or
+//   skips a read that could tell it nothing new.
 import io
 import system
 
