@@ -183,7 +183,8 @@ fn show(options: Options, device: Path) {
     }
   }
 
-  start = stopping.without_cleanup(() => read_files(options)) else return
+  start = stopping.without_cleanup(() => read_files(options))
+    else panic("only a stop signal cancels the start")
   typeface = start.alphabet.typeface
 
   // The scan has a core to itself, so that a slow disk or a long text can't make the sign flicker.
@@ -284,6 +285,11 @@ fn main() -> u8 {
     options.device?.path() else return cli.report(cli.invalid("refresher", "--device is needed"))
 
   stopping.ignore_other_signals()
-  show(options, device) catch e { return io.report(1, "refresher: {e}") }
+  {
+    show(options, device) catch stopping.Stopped(_) {}
+  } catch e {
+    return io.report(1, "refresher: {e}")
+  }
+
   0
 }

@@ -3,56 +3,91 @@ import sockets
 import tasks
 import unix { SignalKind }
 
-// These turn the sign off and end the program.
+// These turn the sign off and end the program. The rest are ignored, where they can be.
 const stop_signals: List<SignalKind> = [:int, :term, :hup, :quit, :xcpu]
+
+// How each stop signal ends the program, once the sign is off.
+table ending_of(signal: SignalKind) -> Ending {
+  :quit => :by_signal_after_main
+  :xcpu => :by_exit_code
+  else  => :by_signal
+}
+
+type Ending =
+  // At once, by the signal itself, just as if it had never been caught.
+  | by_signal
+
+  // By the signal, but only as main returns. The runtime lists its tasks at a SIGQUIT that isn't
+  // caught, and sometimes when the program quits by one. No queue may be open for the signal by
+  // then, since it could catch the one that the program ends itself with.
+  | by_signal_after_main
+
+  // At once, with the signal's exit code. The runtime sometimes catches a SIGXCPU that the program
+  // sends itself, and then exits with 152. So that code is always used, and the stop has only one
+  // ending. The runtime is never told of the signal, so the program has to time `grace` itself.
+  | by_exit_code
 
 // How long the work gets to end after a stop signal. It only needs that if the log or the disk is
 // blocked.
 const grace = 5s
 
-// Ignores the rest from now on where it can, because a scan that's killed or suspended leaves one
-// digit on.
+// Carries a stop up to main, which has nothing to report and only has to return.
+pub type Stopped {}
+
+fn end_by(signal: SignalKind) -> never {
+  begin_ending(signal)
+  if ending_of(signal) is :by_signal_after_main { fail Stopped {} }
+  tasks.quit(signal.exit_code())
+}
+
+// Has the runtime end the program by the signal within five seconds, even if this core is blocked.
+fn begin_ending(signal: SignalKind) {
+  if ending_of(signal) is not :by_exit_code { Signals.exit_with_signal(signal) }
+}
+
+// Ignores the other signals from now on, because a scan that's killed or suspended leaves one digit
+// on.
 pub fn ignore_other_signals() {
+  // A signal that goes to a queue has no other effect, even if nobody reads it. Only the queue's
+  // number is dropped here. The queue itself lasts until it's released, which it never is.
   _ = Signals.open_queue(
     SignalKind.all.filter(signal => signal.can_be_received and not stop_signals.has(signal))
   )
 }
 
-// Runs work that leaves nothing to clean up, so a stop signal can just end the program. Two are
-// caught, since SIGQUIT would have the runtime list its tasks, and SIGXCPU has its own exit code.
-// If this returns none, main has to return.
-pub inline fn without_cleanup<R: Owned, E>(work: fn() -> R? fails E) -> R? {
-  (outcome, received) = sockets.until_signal([:quit, :xcpu], grace, work)
+// Runs work that leaves nothing to clean up, so a stop signal is only caught if it would otherwise
+// end the program in the wrong way.
+pub inline fn without_cleanup<R: Owned, E>(work: fn() -> R fails E) -> R {
+  caught = stop_signals.filter(signal => ending_of(signal) is not :by_signal)
+  (outcome, received) = sockets.until_signal(caught, grace, work)
   signal = received else return outcome
 
-  // Ending by SIGQUIT can take a tenth of a second, which leaves time for another.
-  _ = queue_all_but_quit(stop_signals)
+  // Ending can take a tenth of a second, which leaves time for another signal.
+  _ = open_lasting_queue(stop_signals)
   end_by(signal)
-  none
 }
 
 // Runs work that's canceled by the first stop signal, and then ends the program by that signal.
-// until_signal won't do, since it lets a second SIGINT kill the program. If this returns, main has
-// to return too.
+// until_signal won't do, since it lets a second SIGINT kill the program.
 pub fn with_cleanup<E: Shown>(work: fn() fails E) {
-  heeded = heeded_signals() else return
+  heeded = heeded_signals()
 
   // Later signals always have a queue to go to, since this one stays open to the end.
-  lasting = queue_all_but_quit(heeded)
+  lasting = open_lasting_queue(heeded)
   sockets.receive_signals(heeded, signals => {
     // One may have come before the inner queue was there.
-    if Signals.received(lasting, 0) is :ok(early) { return end_by(early) }
+    if Signals.received(lasting, 0) is :ok(early) { end_by(early) }
     if until_first(signals, work) is some(signal) { end_by(signal) }
   }) catch e {
-    // No signal has come, and one should still end the program if reporting this is blocked.
-    _ = Signals.release(lasting, false)
+    // If no signal has come, one should still end the program while reporting this is blocked.
+    if e is not Stopped(_) { _ = Signals.release(lasting, false) }
     fail e
   }
 }
 
-// A queue for SIGQUIT could catch the one that the program ends itself with.
-fn queue_all_but_quit(signals: [SignalKind]) -> Int {
-  Signals.open_queue(signals.filter(signal => signal is not :quit))
+// Keeps stop signals from acting, with a queue that may still be open when the program ends.
+fn open_lasting_queue(signals: [SignalKind]) -> Int {
+  Signals.open_queue(signals.filter(signal => ending_of(signal) is not :by_signal_after_main))
     else panic("only main's task calls this")
 }
 
@@ -64,9 +99,9 @@ fn until_first<E: Shown>(signals: sockets.SignalQueue, work: fn() fails E) -> Si
     signal = first else return
     begin_ending(signal)
     tasks.cancel_siblings()
-
-    // The runtime keeps the time for the others.
-    if signal is :xcpu and tasks.sleep(grace) is :woke { end_by(signal) }
+    if ending_of(signal) is :by_exit_code and tasks.sleep(grace) is :woke {
+      tasks.quit(signal.exit_code())
+    }
   }) catch e {
     if received is none { fail e }
     Log.line("refresher: {e}")
@@ -76,24 +111,8 @@ fn until_first<E: Shown>(signals: sockets.SignalQueue, work: fn() fails E) -> Si
 }
 
 // Leaves out any that the program was started to ignore, as by a script's &. A queue wouldn't.
-// Returns none if one has come meanwhile.
-fn heeded_signals() -> List<SignalKind>? {
+fn heeded_signals() -> List<SignalKind> {
   :held(level, heeded) = Signals.catch(stop_signals, false, grace.ms()) else return stop_signals
-  signal = Signals.release(level, false) else return heeded
-  end_by(signal)
-  none
-}
-
-// Has the runtime end the program by the signal within five seconds, even if this core is blocked.
-fn begin_ending(signal: SignalKind) {
-  // The runtime sometimes catches a SIGXCPU that the program sends itself, and then exits with 152.
-  // So that code is always used, and that stop has only one ending.
-  if signal is not :xcpu { Signals.exit_with_signal(signal) }
-}
-
-// Ends the program now, or for SIGQUIT when main returns, since quitting by that one sometimes has
-// the runtime list its tasks.
-fn end_by(signal: SignalKind) {
-  begin_ending(signal)
-  if signal is not :quit { tasks.quit(signal.exit_code()) }
+  if Signals.release(level, false) is some(signal) { end_by(signal) }
+  heeded
 }
