@@ -4,25 +4,23 @@
 // Shows the text of FILE on a sign of multiplexed LED digits, or previews it in a terminal.
 import cli
 import cores
-import error
 import io
 import ./board { Board }
+import ./command_line { Options }
 import ./composer { Composer }
 import ./follower
-import ./font { Font }
-import ./glyph_file { Alphabet }
+import ./glyph_file
 import ./glyphs { Glyph }
 import ./inbox { Inbox }
 import ./marquee { Marquee }
 import ./preview
 import ./protocol { SerialBoard }
-import ./serial_line { Baud, Line, SerialLine }
+import ./serial_line { Line, SerialLine }
 import ./sign
 import ./scan
-import ./startup
+import ./startup { Start }
 import ./status
 import ./stopping
-import ./text_file { Save }
 
 // No other code drives the board, so the scan's claims hold for the whole program.
 claim never uses Board.latch except [scan.show_frame]
@@ -56,90 +54,11 @@ claim never uses Inbox.collect except [sign.run]
 // Nor can other code use up the one report of an edit that's waiting there.
 claim never uses Inbox.mark_overdue except [status.report_held_edit]
 
-// Shows a file's text on a sign of multiplexed LED digits.
-data Options {
-  message: cli.File,
-  device: cli.File?,           // the board's serial device (required, except for a preview)
-  digits: Digits,              // how many digits the sign has
-  segments: SegmentCount = 7,  // how many segments a digit has
-  rate: Rate = 100,            // frames a second
-  speed: Speed = 4,            // how many digits a long text scrolls by in a second
-  baud: Baud = 115_200,        // the serial line's speed
-  glyphs: cli.File?,           // a file that spells characters, in lines such as €=EUR
-  finish_scroll: Bool,         // let a scrolling text finish before the next one appears
-  preview: Bool,               // print what the sign would show, and exit
-}
-
-Options is cli.Cli {
-  message as "FILE"
-  device as "--device DEVICE"
-  segments as "--segments 7|14"
-  rate as "--rate HZ"
-  glyphs as "--glyphs FILE"
-}
-
-type Digits = Int where 1 <= it <= board.max_digits
-type SegmentCount = Int where it == 7 or it == 14, "has to be 7 or 14"
-
-// A slower sign flickers, and text can't move more than once in a frame.
-const min_rate = 60
-type Rate = Int where it >= min_rate
-type Speed = Int where 1 <= it <= min_rate
-
-// The most frames that the line can carry in a second. Each digit gets the time for one spare byte,
-// so that commands don't pile up if the line's clock is a little slow.
-fn max_rate(digits: Digits, baud: Baud) -> Int {
-  baud / (digits * (protocol.bytes_per_digit + 1) * serial_line.bits_per_byte)
-}
-
-// The saves that the sign starts from, and what the glyph file defines.
-data Start { message: Save, glyph_save: Save?, alphabet: Alphabet }
-
-// Returns none if the program is stopped while it waits for a save.
-fn read_files(options: Options) -> Start? {
-  // The first text and the first definitions, too, are ones that have been completely saved.
-  claim if succeeds and result is some(start) {
-    last startup.first_save(options.message.path(), :message) returned some(save)
-      and start.message == save
-  }
-
-  claim if succeeds and result is some(start) {
-    if options.glyphs is some(file) {
-      any startup.first_save(path, role) returned some(save) {
-        path == file.path()
-          and role is :glyphs
-          and start.glyph_save == save
-          and identical(start.alphabet, Alphabet.parse(start.alphabet.typeface, save.text))
-      }
-    } else {
-      start.alphabet.spellings.is_empty()
-    }
-  }
-
-  claim if succeeds and result is some(start) {
-    (start.alphabet.typeface is :seven) == (options.segments == 7)
-  }
-
-  typeface: Font = if options.segments == 7 { :seven } else { :fourteen }
-  var alphabet = Alphabet(typeface), glyph_save: Save? = none
-  if options.glyphs is some(file) {
-    save = try startup.first_save(file.path(), :glyphs)
-    alphabet = Alphabet.parse(typeface, save.text) catch wrong {
-      fail error.other(wrong.report(file.path()))
-    }
-
-    glyph_save = save
-  }
-
-  message = try startup.first_save(options.message.path(), :message)
-  Start { message, glyph_save, alphabet }
-}
-
 // Returns the exit code, which is 3 if any character has no glyph.
 fn show_preview(options: Options) -> u8 {
   // These are the glyphs that `show` gives the sign.
   claim before preview.print(typeface, message, digits) {
-    any read_files(given) returned some(start) {
+    any startup.read_files(given) returned some(start) {
       given == options
         and message == glyphs.encode(start.alphabet, start.message.text)
         and typeface == start.alphabet.typeface
@@ -151,7 +70,7 @@ fn show_preview(options: Options) -> u8 {
   claim never uses network
   claim never uses files except [files.read]
 
-  start = read_files(options) else panic("nothing cancels a preview")
+  start = startup.read_files(options) else panic("nothing cancels a preview")
   text = start.message.text
   missing = glyphs.missing(start.alphabet, text)
   for char in missing {
@@ -164,14 +83,14 @@ fn show_preview(options: Options) -> u8 {
 
 fn show(options: Options, device: Path) {
   claim before drive_sign(_, _, message) {
-    any read_files(given) returned some(start) {
+    any startup.read_files(given) returned some(start) {
       given == options and message == glyphs.encode(start.alphabet, start.message.text)
     }
   }
 
   // Each later edit is combined with the other file, starting from those same two saves.
   claim before composer.Sources.new(text, alphabet) {
-    any read_files(_) returned some(start) {
+    any startup.read_files(_) returned some(start) {
       text == start.message.text and identical(alphabet, start.alphabet)
     }
   }
@@ -183,7 +102,7 @@ fn show(options: Options, device: Path) {
     }
   }
 
-  start = stopping.without_cleanup(() => read_files(options))
+  start = stopping.without_cleanup(() => startup.read_files(options))
     else panic("only a stop signal cancels the start")
   typeface = start.alphabet.typeface
 
@@ -267,7 +186,7 @@ fn main() -> u8 {
   }
 
   options = cli.read<Options>("refresher") catch e { return cli.report(e) }
-  limit = max_rate(options.digits, options.baud)
+  limit = command_line.max_rate(options.digits, options.baud)
   if options.rate > limit {
     return cli.report(
       cli.invalid(

@@ -1,7 +1,11 @@
-// Gets the save of a file that the sign or the preview starts with. The top of text_file.stet says
-// how that differs from getting a later one.
+// Reads the saves that the sign or the preview starts with. The top of text_file.stet says how that
+// differs from getting a later one.
+import error
 import io
 import tasks
+import ./command_line { Options }
+import ./font { Font }
+import ./glyph_file { Alphabet }
 import ./lookout { Lookout }
 import ./text_file { Draft, Role, Save, quiet_time }
 
@@ -11,9 +15,51 @@ const shortest_watch = 1s
 // A save that takes this long wasn't written in one go.
 const shortest_pause = 50ms
 
+// The saves that the sign starts from, and what the glyph file defines.
+pub data Start { message: Save, glyph_save: Save?, alphabet: Alphabet }
+
+// Returns none if the program is stopped while it waits for a save.
+pub fn read_files(options: Options) -> Start? {
+  // The first text and the first definitions, too, are ones that have been completely saved.
+  claim if succeeds and result is some(start) {
+    last first_save(options.message.path(), :message) returned some(save) and start.message == save
+  }
+
+  claim if succeeds and result is some(start) {
+    if options.glyphs is some(file) {
+      any first_save(path, role) returned some(save) {
+        path == file.path()
+          and role is :glyphs
+          and start.glyph_save == save
+          and identical(start.alphabet, Alphabet.parse(start.alphabet.typeface, save.text))
+      }
+    } else {
+      start.alphabet.spellings.is_empty()
+    }
+  }
+
+  claim if succeeds and result is some(start) {
+    (start.alphabet.typeface is :seven) == (options.segments == 7)
+  }
+
+  typeface: Font = if options.segments == 7 { :seven } else { :fourteen }
+  var alphabet = Alphabet(typeface), glyph_save: Save? = none
+  if options.glyphs is some(file) {
+    save = try first_save(file.path(), :glyphs)
+    alphabet = Alphabet.parse(typeface, save.text) catch wrong {
+      fail error.other(wrong.report(file.path()))
+    }
+
+    glyph_save = save
+  }
+
+  message = try first_save(options.message.path(), :message)
+  Start { message, glyph_save, alphabet }
+}
+
 // Returns a whole save, or none if the task is canceled first. If Linux won't say who's writing,
 // poll_for_save needs a quiet second, which a script may never leave, so a watch looks beside it.
-pub fn first_save(path: Path, role: Role) -> Save? {
+fn first_save(path: Path, role: Role) -> Save? {
   claim if succeeds and result is some(save) {
     any poll_for_save(from, read_as) returned some(found) {
       from == path and read_as == role and found == save
