@@ -60,7 +60,7 @@ fn show_preview(options: Options) -> u8 {
   claim before preview.print(typeface, message, digits) {
     any startup.read_files(given) returned some(start) {
       given == options
-        and message == glyphs.encode(start.alphabet, start.message.text)
+        and message == glyphs.encode(start.alphabet, start.message.save.text)
         and typeface == start.alphabet.typeface
         and digits == options.digits
     }
@@ -71,27 +71,26 @@ fn show_preview(options: Options) -> u8 {
   claim never uses files except [files.read]
 
   start = startup.read_files(options) else panic("nothing cancels a preview")
-  text = start.message.text
-  missing = glyphs.missing(start.alphabet, text)
+  missing = glyphs.missing(start.alphabet, start.message.save.text)
   for char in missing {
     Log.line("refresher: no glyph for {glyph_file.char_name(char)}")
   }
 
-  preview.print(start.alphabet.typeface, glyphs.encode(start.alphabet, text), options.digits)
+  preview.print(start.alphabet.typeface, start.first_glyphs(), options.digits)
   if missing.is_empty() { 0 } else { 3 }
 }
 
 fn show(options: Options, device: Path) {
   claim before drive_sign(_, _, message) {
     any startup.read_files(given) returned some(start) {
-      given == options and message == glyphs.encode(start.alphabet, start.message.text)
+      given == options and message == glyphs.encode(start.alphabet, start.message.save.text)
     }
   }
 
   // Each later edit is combined with the other file, starting from those same two saves.
   claim before composer.Sources.new(text, alphabet) {
     any startup.read_files(_) returned some(start) {
-      text == start.message.text and identical(alphabet, start.alphabet)
+      text == start.message.save.text and identical(alphabet, start.alphabet)
     }
   }
 
@@ -104,22 +103,29 @@ fn show(options: Options, device: Path) {
 
   start = stopping.without_cleanup(() => startup.read_files(options))
     else panic("only a stop signal cancels the start")
-  typeface = start.alphabet.typeface
-
-  // The scan has a core to itself, so that a slow disk or a long text can't make the sign flicker.
-  // So has each file, since a read holds up its core.
-  with Inbox = inbox.Latest(), Composer = composer.Sources(start.message.text, start.alphabet) {
-    stopping.with_cleanup(() => cores.each(if options.glyphs is none { 2 } else { 3 }, core => {
+  last_job: Job = if start.glyph_file is none { :follow_message } else { :follow_glyphs }
+  with Inbox = inbox.Latest(),
+      Composer = composer.Sources(start.message.save.text, start.alphabet) {
+    stopping.with_cleanup(() => cores.each(Int(last_job) + 1, core => {
       claim drive_sign.calls.size <= if core == 0 { 1 } else { 0 }
 
-      if core == 0 {
-        drive_sign(options, device, glyphs.encode(start.alphabet, start.message.text))
-      } else if core == 1 {
-        follower.run(options.message.path(), :message, typeface, start.message)
-      } else if options.glyphs is some(file) and start.glyph_save is some(first) {
-        follower.run(file.path(), :glyphs, typeface, first)
-      }
+      do_job(Job.all[core], options, device, start)
     }))
+  }
+}
+
+// Each job has a core to itself, in this order, so that a slow disk or a long text can't make the
+// sign flicker, and a read of one file can't hold up the other.
+type Job = drive_sign | follow_message | follow_glyphs
+
+fn do_job(job: Job, options: Options, device: Path, start: Start) {
+  typeface = start.alphabet.typeface
+  match job {
+    :drive_sign => drive_sign(options, device, start.first_glyphs())
+    :follow_message => follower.run(start.message.path, :message, typeface, start.message.save)
+    :follow_glyphs => if start.glyph_file is some(file) {
+      follower.run(file.path, :glyphs, typeface, file.save)
+    }
   }
 }
 

@@ -6,6 +6,7 @@ import tasks
 import ./command_line { Options }
 import ./font { Font }
 import ./glyph_file { Alphabet }
+import ./glyphs { Glyph }
 import ./lookout { Lookout }
 import ./text_file { Draft, Role, Save, quiet_time }
 
@@ -15,14 +16,22 @@ const shortest_watch = 1s
 // A save that takes this long wasn't written in one go.
 const shortest_pause = 50ms
 
-// The saves that the sign starts from, and what the glyph file defines.
-pub data Start { message: Save, glyph_save: Save?, alphabet: Alphabet }
+// A file, and the save of it that the sign starts from.
+pub data Source { path: Path, save: Save }
+
+// `alphabet` is what the glyph file defines, if there is one.
+pub data Start { message: Source, glyph_file: Source?, alphabet: Alphabet }
+
+// These are made when they're needed and not kept, since the longest text takes 50 MB.
+pub fn Start.first_glyphs(self) -> List<Glyph> { glyphs.encode(@alphabet, @message.save.text) }
 
 // Returns none if the program is stopped while it waits for a save.
 pub fn read_files(options: Options) -> Start? {
   // The first text and the first definitions, too, are ones that have been completely saved.
   claim if succeeds and result is some(start) {
-    last first_save(options.message.path(), :message) returned some(save) and start.message == save
+    last first_save(options.message.path(), :message) returned some(save)
+      and start.message.save == save
+      and start.message.path == options.message.path()
   }
 
   claim if succeeds and result is some(start) {
@@ -30,11 +39,13 @@ pub fn read_files(options: Options) -> Start? {
       any first_save(path, role) returned some(save) {
         path == file.path()
           and role is :glyphs
-          and start.glyph_save == save
+          and start.glyph_file is some(source)
+          and source.save == save
+          and source.path == path
           and identical(start.alphabet, Alphabet.parse(start.alphabet.typeface, save.text))
       }
     } else {
-      start.alphabet.spellings.is_empty()
+      start.glyph_file is none and start.alphabet.spellings.is_empty()
     }
   }
 
@@ -43,18 +54,19 @@ pub fn read_files(options: Options) -> Start? {
   }
 
   typeface: Font = if options.segments == 7 { :seven } else { :fourteen }
-  var alphabet = Alphabet(typeface), glyph_save: Save? = none
+  var alphabet = Alphabet(typeface), glyph_source: Source? = none
   if options.glyphs is some(file) {
     save = try first_save(file.path(), :glyphs)
     alphabet = Alphabet.parse(typeface, save.text) catch wrong {
       fail error.other(wrong.report(file.path()))
     }
 
-    glyph_save = save
+    glyph_source = Source { path: file.path(), save }
   }
 
-  message = try first_save(options.message.path(), :message)
-  Start { message, glyph_save, alphabet }
+  path = options.message.path()
+  message = Source { path, save: try first_save(path, :message) }
+  Start { message, glyph_file: glyph_source, alphabet }
 }
 
 // Returns a whole save, or none if the task is canceled first. If Linux won't say who's writing,
