@@ -42,19 +42,13 @@ pub fn Status.report_long_wait(edit self, now: MonotonicTime) {
   }
 
   start = @waiting_since else return
-  if now - start < longest_silent_wait or @problem == :being_written { return }
-  Log.line(
-    "refresher: the {@role.title} is still being written, so the sign keeps its {@role.kept}"
-  )
-  @problem = :being_written
+  if now - start < longest_silent_wait { return }
+  @report_once(:being_written, "the {@role.title} is still being written")
 }
 
 pub fn Status.report_failure(edit self, failure: any Shown) {
   @waiting_since = none
-  problem: Problem = :failed("{failure}")
-  if @problem == problem { return }
-  Log.line("refresher: {failure}, so the sign keeps its {@role.kept}")
-  @problem = problem
+  @report_once(:failed("{failure}"), "{failure}")
 }
 
 // A wrong save ends a wait, but the sign isn't following the file until there's a good one.
@@ -63,9 +57,13 @@ pub fn Status.report_wrong_line(edit self, path: Path, wrong: WrongLine) {
   claim Log.line.calls.size == if old @problem == :rejected(wrong) { 0 } else { 1 }
 
   @waiting_since = none
-  if @problem == :rejected(wrong) { return }
-  Log.line("refresher: {wrong.report(path)}, so the sign keeps its {@role.kept}")
-  @problem = :rejected(wrong)
+  @report_once(:rejected(wrong), wrong.report(path))
+}
+
+fn Status.report_once(edit self, take problem: Problem, reason: LogLine) {
+  if @problem == problem { return }
+  Log.line("refresher: {reason}, so the sign keeps its {@role.kept}")
+  @problem = problem
 }
 
 // A good save has counted, so the next wait or failure is a new one.
