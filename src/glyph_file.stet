@@ -3,16 +3,16 @@ import system
 import ./font { Font, Segments }
 
 // One piece of a spelling, before points are folded. A space is a digit with no segments.
-pub type Mark = digit(Segments) | point
+pub type Part = digit(Segments) | point
 
-// The most marks that a spelling may have.
+// The most parts that a spelling may have.
 const max_parts = 128
 
 // The characters that the sign can show: the built-in ones, and those that have a spelling.
-pub type Alphabet { pub readonly typeface: Font, pub readonly spellings: Map<Char, List<Mark>> }
+pub type Alphabet { pub readonly typeface: Font, pub readonly spellings: Map<Char, List<Part>> }
   // No spelling makes its character vanish, or passes for a character that has no glyph.
   claim every _, spelling in @spellings {
-    spelling.any(mark => mark != :digit(0)) and not spelling.has(:digit(@typeface.placeholder()))
+    spelling.any(part => part != :digit(0)) and not spelling.has(:digit(@typeface.placeholder()))
   }
 
   // A digit is never sent a segment that it doesn't have.
@@ -23,9 +23,9 @@ pub type Alphabet { pub readonly typeface: Font, pub readonly spellings: Map<Cha
   // Spaces and points are always themselves, and bytes that aren't UTF-8 are always noticed.
   claim not @spellings.has(' ') and not @spellings.has('.') and not @spellings.has('\u{fffd}')
 
-spec fn fits(typeface: Font, marks: [Mark]) -> Bool {
-  every mark in marks {
-    if typeface is :seven and mark is :digit(segments) { segments < 1 << 7 }
+spec fn fits(typeface: Font, parts: [Part]) -> Bool {
+  every part in parts {
+    if typeface is :seven and part is :digit(segments) { segments < 1 << 7 }
   }
 }
 
@@ -53,22 +53,22 @@ fn Alphabet.define(edit self, line: [Char]) {
 
   spelling = parse_spelling(@typeface, line[2..])
   if spelling.size > max_parts { fail Fault.too_long }
-  if spelling.all(mark => mark == :digit(0)) { fail Fault.dark }
+  if spelling.all(part => part == :digit(0)) { fail Fault.dark }
   if spelling.has(:digit(@typeface.placeholder())) { fail Fault.placeholder_drawing }
   @spellings[char] = spelling
 }
 
-fn parse_spelling(typeface: Font, chars: [Char]) -> List<Mark> {
+fn parse_spelling(typeface: Font, chars: [Char]) -> List<Part> {
   claim if succeeds { fits(typeface, result) }
 
-  var marks = List<Mark>(), rest = chars
+  var parts = List<Part>(), rest = chars
   while rest.first() is some(char) {
     if char == '{' {
       end = rest.find('}') else fail Fault.unclosed_drawing
-      marks.push(:digit(parse_drawing(typeface, rest[1..end])))
+      parts.push(:digit(parse_drawing(typeface, rest[1..end])))
       rest = rest[end + 1..]
     } else {
-      marks.push(
+      parts.push(
         if char == '.' {
           :point
         } else {
@@ -80,7 +80,7 @@ fn parse_spelling(typeface: Font, chars: [Char]) -> List<Mark> {
     }
   }
 
-  marks
+  parts
 }
 
 fn parse_drawing(typeface: Font, names: [Char]) -> Segments {

@@ -1,5 +1,5 @@
-// Returns the marks that a file of one line gives its character.
-fn spelled(typeface: Font, line: Str) -> List<Mark> {
+// Returns the parts that a file of one line gives its character.
+fn spelled(typeface: Font, line: Str) -> List<Part> {
   Alphabet.parse(typeface, line).spellings.values()[0]
 }
 

@@ -1,27 +1,27 @@
 // Turns text into glyphs.
 import ./font { Segments }
-import ./glyph_file { Alphabet, Mark }
+import ./glyph_file { Alphabet, Part }
 
 // What one digit shows.
 pub data Glyph { segments: Segments, has_point: Bool = false }
 
 pub const blank = Glyph { segments: 0 }
 
-spec fn marks_of(alphabet: Alphabet, char: Char) -> [Mark] {
+spec fn parts_of(alphabet: Alphabet, char: Char) -> [Part] {
   if alphabet.spellings.get(char) is some(spelling) { return spelling }
   if char == '.' { [:point] } else { [:digit(alphabet.typeface.shape(char))] }
 }
 
 // The text, with each defined character replaced by its spelling.
-spec fn spelled(alphabet: Alphabet, text: [Char]) -> [Mark] {
-  text.flat_map(char => marks_of(alphabet, char))
+spec fn spelled(alphabet: Alphabet, text: [Char]) -> [Part] {
+  text.flat_map(char => parts_of(alphabet, char))
 }
 
 // A point has to take a digit of its own only if it comes first, or after another point.
-spec fn folded(marks: [Mark]) -> [Glyph] {
-  last = marks.last() else return []
-  if last is :point and marks.size > 1 and marks[marks.size - 2] is :digit(segments) {
-    return folded(marks[..marks.size - 2]) + [Glyph { segments, has_point: true }]
+spec fn folded(parts: [Part]) -> [Glyph] {
+  last = parts.last() else return []
+  if last is :point and parts.size > 1 and parts[parts.size - 2] is :digit(segments) {
+    return folded(parts[..parts.size - 2]) + [Glyph { segments, has_point: true }]
   }
 
   glyph = match last {
@@ -29,7 +29,7 @@ spec fn folded(marks: [Mark]) -> [Glyph] {
     :digit(segments) => Glyph { segments }
   }
 
-  folded(marks[..marks.size - 1]) + [glyph]
+  folded(parts[..parts.size - 1]) + [glyph]
 }
 
 // Spells out each character, and folds each decimal point into the glyph before it.
@@ -38,9 +38,9 @@ pub fn encode(alphabet: Alphabet, text: Str) -> List<Glyph> {
 
   // A price never loses or gains a point, and nothing that's spelled goes dark.
   claim result.count(glyph => glyph.has_point)
-    == spelled(alphabet, text.char_list()).count(mark => mark is :point)
+    == spelled(alphabet, text.char_list()).count(part => part is :point)
   claim result.count(glyph => glyph.segments != 0)
-    == spelled(alphabet, text.char_list()).count(mark => mark is not :point and mark != :digit(0))
+    == spelled(alphabet, text.char_list()).count(part => part is not :point and part != :digit(0))
 
   // Whatever the glyph file says, only a space can light nothing.
   claim result.count(glyph => glyph.has_point) + result.count(glyph => glyph.segments != 0)
@@ -58,31 +58,31 @@ pub fn encode(alphabet: Alphabet, text: Str) -> List<Glyph> {
 
     spec before = spelled(alphabet, done)
     if alphabet.spellings.get(char) is some(spelling) {
-      for at, mark in spelling {
+      for at, part in spelling {
         invariant glyphs == folded(before + spelling[..at])
         invariant glyphs.size <= 128 * done.size + at
 
-        proof one_more_mark(before + spelling[..at], mark)
-        add_mark(edit glyphs, mark)
-        prove before + spelling[..at + 1] == before + spelling[..at] + [mark]
+        proof one_more_part(before + spelling[..at], part)
+        add_part(edit glyphs, part)
+        prove before + spelling[..at + 1] == before + spelling[..at] + [part]
       }
     } else {
-      mark: Mark = if char == '.' { :point } else { :digit(alphabet.typeface.shape(char)) }
-      proof one_more_mark(before, mark)
-      add_mark(edit glyphs, mark)
+      part: Part = if char == '.' { :point } else { :digit(alphabet.typeface.shape(char)) }
+      proof one_more_part(before, part)
+      add_part(edit glyphs, part)
     }
 
-    prove spelled(alphabet, done + [char]) == before + marks_of(alphabet, char)
+    prove spelled(alphabet, done + [char]) == before + parts_of(alphabet, char)
     spec done = done + [char]
   }
 
-  proof folding_keeps_marks(spelled(alphabet, done))
+  proof folding_keeps_parts(spelled(alphabet, done))
   proof every_char_lights(alphabet, done)
   glyphs
 }
 
-spec fn with_mark(glyphs: [Glyph], mark: Mark) -> [Glyph] {
-  if mark is :digit(segments) { return glyphs + [Glyph { segments }] }
+spec fn with_part(glyphs: [Glyph], part: Part) -> [Glyph] {
+  if part is :digit(segments) { return glyphs + [Glyph { segments }] }
   if glyphs.last() is some(previous) and not previous.has_point {
     glyphs[..glyphs.size - 1] + [Glyph { ..previous, has_point: true }]
   } else {
@@ -90,26 +90,26 @@ spec fn with_mark(glyphs: [Glyph], mark: Mark) -> [Glyph] {
   }
 }
 
-proof fn one_more_mark(marks: [Mark], mark: Mark) {
-  claim folded(marks + [mark]) == with_mark(folded(marks), mark)
+proof fn one_more_part(parts: [Part], part: Part) {
+  claim folded(parts + [part]) == with_part(folded(parts), part)
 }
 
-proof fn folding_keeps_marks(marks: [Mark]) {
-  claim folded(marks).count(glyph => glyph.has_point) == marks.count(mark => mark is :point)
-  claim folded(marks).count(glyph => glyph.segments != 0)
-    == marks.count(mark => mark is not :point and mark != :digit(0))
+proof fn folding_keeps_parts(parts: [Part]) {
+  claim folded(parts).count(glyph => glyph.has_point) == parts.count(part => part is :point)
+  claim folded(parts).count(glyph => glyph.segments != 0)
+    == parts.count(part => part is not :point and part != :digit(0))
 }
 
 proof fn every_char_lights(alphabet: Alphabet, text: [Char]) {
-  claim spelled(alphabet, text).count(mark => mark is :point)
-      + spelled(alphabet, text).count(mark => mark is not :point and mark != :digit(0))
+  claim spelled(alphabet, text).count(part => part is :point)
+      + spelled(alphabet, text).count(part => part is not :point and part != :digit(0))
     >= text.count(char => char != ' ')
 }
 
-fn add_mark(edit glyphs: List<Glyph>, mark: Mark) {
-  claim glyphs == with_mark(old glyphs, mark)
+fn add_part(edit glyphs: List<Glyph>, part: Part) {
+  claim glyphs == with_part(old glyphs, part)
 
-  if mark is :digit(segments) {
+  if part is :digit(segments) {
     glyphs.push(Glyph { segments })
   } else if glyphs.last() is some(previous) and not previous.has_point {
     glyphs[glyphs.size - 1].has_point = true
@@ -123,7 +123,7 @@ pub fn missing(alphabet: Alphabet, text: Str) -> Set<Char> {
   claim every char: Char {
     result.has(char)
       == (text.char_list().has(char)
-        and marks_of(alphabet, char).has(:digit(alphabet.typeface.placeholder())))
+        and parts_of(alphabet, char).has(:digit(alphabet.typeface.placeholder())))
   }
 
   var found = Set<Char>()
