@@ -1,3 +1,5 @@
+import ./strokes { Stroke }
+
 test "seven-segment numerals have their data sheet codes" {
   expect "0123456789".char_list().map(char => Int(Font.seven.shape(char)))
     == [0x3f, 0x06, 0x5b, 0x4f, 0x66, 0x6d, 0x7d, 0x07, 0x7f, 0x6f]
@@ -30,44 +32,15 @@ test "a character with no glyph is three bars" {
 const seven_sheet: [u8] = embed "font_sheets/seven.txt"
 const fourteen_sheet: [u8] = embed "font_sheets/fourteen.txt"
 
-// The row, the column and the stroke of each segment in a picture, in the order of README.md's
-// bits.
-const seven_strokes: List<(Int, Int, Char)> = [
-  (0, 1, '_'),
-  (1, 2, '|'),
-  (2, 2, '|'),
-  (2, 1, '_'),
-  (2, 0, '|'),
-  (1, 0, '|'),
-  (1, 1, '_'),
-]
-
-const fourteen_strokes: List<(Int, Int, Char)> = [
-  (0, 2, '-'),
-  (1, 4, '|'),
-  (3, 4, '|'),
-  (4, 2, '-'),
-  (3, 0, '|'),
-  (1, 0, '|'),
-  (2, 1, '-'),
-  (2, 3, '-'),
-  (1, 1, '\\'),
-  (1, 2, '|'),
-  (1, 3, '/'),
-  (3, 1, '/'),
-  (3, 2, '|'),
-  (3, 3, '\\'),
-]
-
 // Returns the segments that the font's sheet draws for each character.
 fn pictured(typeface: Font) -> Map<Char, Int> {
   match typeface {
-    :seven => read_sheet(seven_sheet, 3, seven_strokes)
-    :fourteen => read_sheet(fourteen_sheet, 5, fourteen_strokes)
+    :seven => read_sheet(seven_sheet, 3, strokes.of_segments(:seven))
+    :fourteen => read_sheet(fourteen_sheet, 5, strokes.of_segments(:fourteen))
   }
 }
 
-fn read_sheet(sheet: [u8], height: Int, strokes: [(Int, Int, Char)]) -> Map<Char, Int> {
+fn read_sheet(sheet: [u8], height: Int, places: [Stroke]) -> Map<Char, Int> {
   var shapes = Map<Char, Int>()
   rows = sheet.utf8_lossy().lines().map(line => line.char_list())
   for band in rows.chunks(height + 2) {
@@ -75,7 +48,7 @@ fn read_sheet(sheet: [u8], height: Int, strokes: [(Int, Int, Char)]) -> Map<Char
       if char == ' ' { continue }
       left = at - at % 8
       shapes[char] = 0
-      for bit, (row, column, stroke) in strokes {
+      for bit, (row, column, stroke) in places {
         if band[1 + row].get(left + column) == stroke { shapes[char] += 1 << bit }
       }
     }
