@@ -10,7 +10,7 @@ def named(names):
     return {signal.Signals["SIG" + name] for name in names.split()}
 
 
-# NOTES.md leaves these to the board, since Stet can't catch them.
+# README.md leaves these to the board, since Stet can't catch them.
 UNCATCHABLE = named("KILL STOP TTIN TTOU ABRT BUS FPE ILL SEGV STKFLT SYS TRAP")
 STOPS = named("INT TERM HUP QUIT XCPU")
 
